@@ -1,0 +1,15 @@
+# Notes
+
+## Open questions about the spec
+- **May a record be withdrawn after it's handed out?** Taken as no, since that would disturb it. The whole revision is refused, and the failure names the record.
+- **What should a revised remainder be proportionate to?** Taken as all the records there now are, counting those handed out, since the reviewer's sample is all that she finishes. So a category that a revision leaves behind gets a run of turns until it has caught up.
+- **In what form does she supply random numbers?** Taken as a `random.Rng` that she seeds, so that an order can be repeated for an audit.
+- **Must every record have exactly the same chance of being in a prefix?** The spec only bounds the counts. The chances are kept close to equal, but the bound wins where the two pull apart.
+
+## Rules that must always hold
+1. Every record I supply appears exactly once, until I withdraw it.
+2. Wherever I stop in a fresh order, each category is less than one record away from its share of its parent's count.
+3. A revision never changes, moves or repeats a record that I've been handed.
+4. A revision adds and withdraws just what I asked, and one that's refused changes nothing.
+5. The balance I'm shown is the true count at that cutoff.
+6. No record is held back because of where I listed it, or because its category is small.
