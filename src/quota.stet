@@ -1,0 +1,26 @@
+// The arithmetic of one category's claim on its parent's turns.
+//
+// A parent with `total` records takes `total` turns. After `cutoff` of them, a category's share is
+// `cutoff * size / total`. Its count is less than one away from that if it never takes a turn
+// unless it's below its share, and takes each turn by the time that its share has reached it.
+
+// `size` is the number of records in the category, and `taken` is how many have had their turn.
+pub data Quota { size: Size, taken: Size } where 0 < size and taken <= size
+
+pub fn Quota.left(self) -> Size { @size - @taken }
+
+pub fn Quota.is_below_share(self, cutoff: Size, total: Size) -> Bool {
+  @taken * total < cutoff * @size
+}
+
+// Says whether the category would be a whole record short at this cutoff without another turn.
+pub fn Quota.is_due_by(self, cutoff: Size, total: Size) -> Bool {
+  (@taken + 1) * total <= cutoff * @size
+}
+
+// Returns the first cutoff at which the category's share is at least `count`.
+pub fn Quota.deadline(self, count: Size, total: Size) -> Size {
+  require count <= @size
+
+  (count * total).ceil_div(@size)
+}
