@@ -1,0 +1,64 @@
+// Records for the tests, and a slow check of the balance that's written from the spec's words.
+import ./record { Record }
+
+// There are few names, so that generated records often share a category.
+pub type Name = a | b | c
+pub type Place = top | one(Name) | two(Name, Name) | three(Name, Name, Name)
+
+pub fn records_at(places: [Place], prefix: Str = "r") -> List<Record> {
+  List.filled_by(places.size, at => Record { id: "{prefix}{at}", categories: names(places[at]) })
+}
+
+fn names(place: Place) -> List<Text> {
+  match place {
+    :top => []
+    :one(x) => [x.name]
+    :two(x, y) => [x.name, y.name]
+    :three(x, y, z) => [x.name, y.name, z.name]
+  }
+}
+
+// Returns `count` records in a category such as "North/Leeds".
+pub fn batch(path: Str, count: Size) -> List<Record> {
+  categories: List<Text> = path.split('/').map(name => "{name}")
+  List.filled_by(count, at => Record { id: "{path}#{at}", categories })
+}
+
+pub fn ids(records: [Record]) -> List<Text> { records.map(record => record.id) }
+
+pub fn by_id(records: [Record]) -> List<Record> { records.sorted_by(record => record.id) }
+
+pub fn members(records: [Record], category: [Text]) -> Int {
+  records.count(record => record.categories.first_items(category.size) == category)
+}
+
+pub fn categories_of(records: [Record]) -> Set<List<Text>> {
+  var found = Set<List<Text>>()
+  for record in records {
+    for depth in 1..=record.categories.size { found.add(copy record.categories[..depth]) }
+  }
+
+  found
+}
+
+// Each category's count in any prefix is less than one away from its share of its parent's count.
+pub fn is_proportionate(order: [Record]) -> Bool {
+  for category in categories_of(order) {
+    parent = category[..category.size - 1]
+    (size, parent_size) = (members(order, category), members(order, parent))
+    var count = 0, parent_count = 0
+    for at in 0..order.size {
+      count += members(order[at..at + 1], category)
+      parent_count += members(order[at..at + 1], parent)
+      if (count * parent_size - parent_count * size).abs() >= parent_size { return false }
+    }
+  }
+
+  true
+}
+
+test "the check refuses an order that's a whole record out, at either level" {
+  expect is_proportionate(batch("a", 1) + batch("b", 2))
+  expect not is_proportionate(batch("a", 2) + batch("b", 2))
+  expect not is_proportionate(batch("a/x", 2) + batch("a/y", 2))
+}
