@@ -8,18 +8,21 @@
 pub module
 
 import random { Rng }
+import ./src/balance
 import ./src/nesting
 import ./src/record as record_types
 
 pub type Record = record_types.Record
+pub type Balance = balance.Balance
 
-// Why a call was refused. Each case holds the id of a record.
-pub type Problem = duplicate_id(Text)
+// Why a call was refused, with the id or the cutoff that was at fault.
+pub type Problem = duplicate_id(Text) | cutoff_out_of_range(Int)
 
 pub Problem is Shown {
   fn text(self) -> Text {
     match self {
       :duplicate_id(id) => "more than one record has the id \"{id}\""
+      :cutoff_out_of_range(cutoff) => "the cutoff {cutoff} is outside the order"
     }
   }
 }
@@ -46,6 +49,13 @@ pub fn Order.hand_out(edit self, count: Size) -> List<Record> {
   batch = copy @remainder().first_items(count)
   @handed_out_count += batch.size
   batch
+}
+
+// Returns how every category stands after the first `cutoff` records, whether or not they've been
+// handed out yet. The list is sorted by name, with each parent before its children.
+pub fn Order.balance_at(self, cutoff: Int) -> List<Balance> fails Problem {
+  if cutoff < 0 or cutoff > @records.size { fail :cutoff_out_of_range(cutoff) }
+  balance.at_cutoff(@records, cutoff)
 }
 
 // A repeated id is refused, since it may be one record that would be reviewed twice.

@@ -30,3 +30,11 @@ test "an id can't be used twice, even in different categories" {
 
 expect fresh([]).records == []
 expect "{Problem.duplicate_id("7")}" == `more than one record has the id "7"`
+
+test "the balance can be read at any cutoff in the order, and no other" {
+  order = fresh(batch("North", 6) + batch("South", 3))
+  expect order.balance_at(3).map(row => row.count) == [2, 1]
+  expect order.balance_at(each(0..=9)).all(row => row.is_within_one())
+  expect order.balance_at(10) fails :cutoff_out_of_range(10)
+  expect order.balance_at(-1) fails :cutoff_out_of_range(-1)
+}
