@@ -16,12 +16,18 @@ pub type Record = record_types.Record
 pub type Balance = balance.Balance
 
 // Why a call was refused, with the id or the cutoff that was at fault.
-pub type Problem = duplicate_id(Text) | cutoff_out_of_range(Int)
+pub type Problem =
+  | duplicate_id(Text)
+  | unknown_id(Text)
+  | already_handed_out(Text)
+  | cutoff_out_of_range(Int)
 
 pub Problem is Shown {
   fn text(self) -> Text {
     match self {
       :duplicate_id(id) => "more than one record has the id \"{id}\""
+      :unknown_id(id) => "no record has the id \"{id}\""
+      :already_handed_out(id) => "the record \"{id}\" has been handed out, so it can't be withdrawn"
       :cutoff_out_of_range(cutoff) => "the cutoff {cutoff} is outside the order"
     }
   }
@@ -57,6 +63,33 @@ pub fn Order.balance_at(self, cutoff: Int) -> List<Balance> fails Problem {
   if cutoff < 0 or cutoff > @records.size { fail :cutoff_out_of_range(cutoff) }
   balance.at_cutoff(@records, cutoff)
 }
+
+// Withdraws the records with the given ids, adds the new ones, and draws the whole remainder again.
+// To move a waiting record to another category, withdraw it and add it in the same call.
+//
+// The records that have been handed out stay as they are, and count toward their categories' new
+// shares. So a category that's now behind catches up first, and one that's ahead waits.
+pub fn Order.revise(edit self, edit rng: Rng, add: [Record] = [], withdraw: [Text] = [])
+    fails Problem {
+  waiting = @remainder_without(withdraw) + add
+  check_ids(@handed_out() + waiting)
+  @records = @handed_out() + nesting.arrange(@handed_out(), waiting, edit rng)
+}
+
+fn Order.remainder_without(self, ids: [Text]) -> List<Record> fails Problem {
+  known = ids_of(@records)
+  handed_out = ids_of(@handed_out())
+  for id in ids {
+    // Ignoring a mistyped id would leave the record that was meant in the order.
+    if not known.has(id) { fail :unknown_id(id) }
+    if handed_out.has(id) { fail :already_handed_out(id) }
+  }
+
+  withdrawn = Set.of(ids)
+  @remainder().filter(record => not withdrawn.has(record.id))
+}
+
+fn ids_of(records: [Record]) -> Set<Text> { Set.of(records.map(record => record.id)) }
 
 // A repeated id is refused, since it may be one record that would be reviewed twice.
 fn check_ids(records: [Record]) fails Problem {

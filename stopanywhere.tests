@@ -1,5 +1,5 @@
 import random
-import ./src/samples { Place, batch, by_id, is_proportionate, records_at }
+import ./src/samples { Place, batch, by_id, ids, is_proportionate, members, records_at }
 
 fn fresh(records: [Record], seed: Int = 1) -> Order {
   var rng = random.new(seed)
@@ -37,4 +37,77 @@ test "the balance can be read at any cutoff in the order, and no other" {
   expect order.balance_at(each(0..=9)).all(row => row.is_within_one())
   expect order.balance_at(10) fails :cutoff_out_of_range(10)
   expect order.balance_at(-1) fails :cutoff_out_of_range(-1)
+}
+
+test "a new region catches up, and the balance then holds to the end" {
+  var rng = random.new(each(0..10))
+  var order = Order.new(batch("North", 20) + batch("South", 20), edit rng)
+  done = order.hand_out(10)
+  order.revise(edit rng, add: batch("West", 20))
+  expect order.handed_out() == done
+  expect members(order.remainder()[..5], ["West"]) == 5
+  for cutoff in 15..=60 {
+    expect order.balance_at(cutoff).all(row => row.is_within_one())
+  }
+}
+
+test "a region that shrinks waits until the others have caught up" {
+  var rng = random.new(each(0..10))
+  var order = Order.new(batch("North", 20) + batch("South", 20), edit rng)
+  _ = order.hand_out(10)
+  north = order.remainder().filter(record => record.categories == ["North"])
+  order.revise(edit rng, withdraw: ids(north[..10]))
+  expect members(order.remainder()[..5], ["South"]) == 5
+  for cutoff in 15..=30 {
+    expect order.balance_at(cutoff).all(row => row.is_within_one())
+  }
+}
+
+test "a refused revision changes nothing, and uses no random numbers" {
+  var rng = random.new(1), order = fresh(batch("North", 4))
+  done = order.hand_out(2)
+  waiting = copy order.remainder()
+  before = copy order
+  expect order.revise(edit rng, withdraw: [waiting[0].id, "x"]) fails :unknown_id("x")
+  expect order.revise(edit rng, batch("South", 1), [done[1].id]) fails :already_handed_out(_)
+  expect order.revise(edit rng, add: [done[0]]) fails :duplicate_id(_)
+  expect order.revise(edit rng, add: [waiting[0]]) fails :duplicate_id(_)
+  expect order.revise(edit rng, add: batch("a", 1) + batch("a", 1)) fails :duplicate_id("a#0")
+  expect order == before
+  var unused = random.new(1)
+  expect rng.next() == unused.next()
+}
+
+test "a waiting record can be moved to another category" {
+  var rng = random.new(1), order = fresh(batch("North", 1))
+  moved = Record { id: "North#0", categories: ["South"] }
+  order.revise(edit rng, add: [moved], withdraw: [moved.id])
+  expect order.records == [moved]
+}
+
+type Step = hand_out(u8) | revise(List<Place>, List<u8>)
+
+test "no run of revisions loses, repeats or disturbs a record" (
+  places: List<Place>,
+  steps: List<Step>,
+) {
+  var rng = random.new(1), waiting = records_at(places), reviewed = List<Record>()
+  var order = Order.new(waiting, edit rng)
+  for number, step in steps {
+    match step {
+      :hand_out(count) => {
+        reviewed += order.hand_out(count % 8)
+        waiting.retain(record => not reviewed.has(record))
+      }
+      :revise(new_places, picks) => {
+        add = records_at(new_places, "step{number}-")
+        withdraw = picks.filter_map(pick => ids(waiting).get(pick))
+        order.revise(edit rng, add, withdraw)
+        waiting = waiting.filter(record => not withdraw.has(record.id)) + add
+      }
+    }
+
+    expect order.handed_out() == reviewed
+    expect by_id(order.remainder()) == by_id(waiting)
+  }
 }
