@@ -43,6 +43,13 @@ pub fn Order.new(records: [Record], edit rng: Rng) -> Order fails Problem {
   Order { records: nesting.arrange([], records, edit rng), handed_out_count: 0 }
 }
 
+// Picks up an order from its saved `handed_out()` and `remainder()`, without reordering them.
+pub fn Order.restore(handed_out: [Record], remainder: [Record]) -> Order fails Problem {
+  records = handed_out + remainder
+  check_ids(records)
+  Order { records, handed_out_count: handed_out.size }
+}
+
 pub fn Order.handed_out(self) -> [Record] { @records[..@handed_out_count] }
 
 pub fn Order.remainder(self) -> [Record] { @records[@handed_out_count..] }

@@ -1,3 +1,4 @@
+import json { Json }
 import random
 import ./src/samples { Place, batch, by_id, ids, is_proportionate, members, records_at }
 
@@ -111,3 +112,15 @@ test "no run of revisions loses, repeats or disturbs a record" (
     expect by_id(order.remainder()) == by_id(waiting)
   }
 }
+
+data Saved is Json { handed_out: List<Record>, remainder: List<Record> }
+
+test "an order can be saved as JSON and picked up again" (places: List<Place>, count: u8) {
+  var order = fresh(records_at(places))
+  _ = order.hand_out(count)
+  text = json.encode(Saved { handed_out: order.handed_out(), remainder: order.remainder() })
+  saved = json.decode<Saved>(text)
+  expect Order.restore(saved.handed_out, saved.remainder) == order
+}
+
+expect Order.restore(batch("a", 1), batch("a", 2)) fails :duplicate_id("a#0")
