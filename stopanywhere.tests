@@ -124,3 +124,14 @@ test "an order can be saved as JSON and picked up again" (places: List<Place>, c
 }
 
 expect Order.restore(batch("a", 1), batch("a", 2)) fails :duplicate_id("a#0")
+
+test "ten thousand records in uneven regions and offices are in proportion at every cutoff" {
+  var rng = random.new(1), records = List<Record>()
+  for id in 0..10_000 {
+    categories: List<Text> = ["region {rng.below(100).isqrt()}", "office {rng.below(225).isqrt()}"]
+    records.push(Record { id: "{id}", categories })
+  }
+
+  order = fresh(records)
+  expect by_id(order.records) == by_id(records) and is_proportionate(order.records)
+}
