@@ -10,13 +10,18 @@ pub type Slack {
   // take quadratic time, even with just two categories.
   next_tight: List<Size>,
 }
+  claim @now < @spare.size and @spare[@spare.size - 1] <= 0
+  claim is_linked(@spare, @next_tight, @now)
 
 // Takes the number of spare turns before each cutoff. The last cutoff has to be tight.
 pub fn Slack.new(now: Size, take spare: List<Int>) -> Slack {
   require now < spare.size and spare[spare.size - 1] <= 0
+  claim result.now == now and result.spare == old spare
 
   var next_tight = List<Size>.filled(spare.size, 0)
   for cutoff in reverse 0..spare.size {
+    invariant is_linked(spare, next_tight, cutoff)
+
     next_tight[cutoff] = if spare[cutoff] <= 0 { cutoff } else { next_tight[cutoff + 1] }
   }
 
@@ -26,6 +31,8 @@ pub fn Slack.new(now: Size, take spare: List<Int>) -> Slack {
 // Returns the first tight cutoff that's still to come.
 pub fn Slack.first_tight(self) -> Size {
   require @now + 1 < @spare.size
+  claim @now < result < @spare.size and @spare[result] <= 0
+  claim every cutoff in @now + 1..result { @spare[cutoff] > 0 }
 
   @next_tight[@now + 1]
 }
@@ -34,10 +41,25 @@ pub fn Slack.first_tight(self) -> Size {
 // those has one turn fewer to spare.
 pub fn Slack.spend(edit self, deadline: Size) {
   require @now + 1 < @spare.size and deadline < @spare.size
+  claim @now == old @now + 1 and @spare.size == old @spare.size
+  claim every cutoff in @now..@spare.size {
+    @spare[cutoff] == (old @spare)[cutoff] - Int(cutoff < deadline)
+  }
 
   @now += 1
   for cutoff in reverse @now..deadline {
+    invariant is_linked(@spare, @next_tight, max(cutoff, @now))
+
     @spare[cutoff] -= 1
     @next_tight[cutoff] = if @spare[cutoff] <= 0 { cutoff } else { @next_tight[cutoff + 1] }
+  }
+}
+
+// Whether `next_tight` is right for each cutoff from `start` on.
+spec fn is_linked(spare: [Int], next_tight: [Size], start: Size) -> Bool {
+  next_tight.size == spare.size and every cutoff in start..spare.size {
+    cutoff <= next_tight[cutoff] < spare.size
+      and spare[next_tight[cutoff]] <= 0
+      and every earlier in cutoff..next_tight[cutoff] { spare[earlier] > 0 }
   }
 }
