@@ -21,6 +21,20 @@ pub fn Quota.is_due_by(self, cutoff: Size, total: Size) -> Bool {
 // Returns the first cutoff at which the category's share is at least `count`.
 pub fn Quota.deadline(self, count: Size, total: Size) -> Size {
   require count <= @size
+  claim result <= total and (result - 1) * @size < count * total <= result * @size
 
   (count * total).ceil_div(@size)
+}
+
+// The number of turns that the category still needs, so as not to be a whole record short at this
+// cutoff.
+pub spec fn Quota.owed(self, cutoff: Int, total: Int) -> Int {
+  claim result >= 0
+
+  if total <= 0 { 0 } else { max(0, cutoff * @size / total - @taken) }
+}
+
+// Whether `count` is less than one away from the share `cutoff * size / total`.
+pub spec fn is_near_share(count: Int, size: Int, cutoff: Int, total: Int) -> Bool {
+  -total < count * total - cutoff * size < total
 }

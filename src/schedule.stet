@@ -2,7 +2,9 @@
 //
 // A category may take a turn if it's below its share, and is due by the first tight cutoff. There's
 // always such a category, and any of them keeps the balance, so the choice is left to chance.
-import ./quota { Quota }
+part proofs/schedule
+
+import ./quota { Quota, is_near_share }
 import ./slack { Slack }
 
 // Returns the index of the quota that gets each remaining turn, for a parent that has taken `start`
@@ -14,47 +16,112 @@ pub fn turns(quotas: [Quota], start: Size, phases: [F64]) -> List<Size> {
   require phases.size == quotas.size
   require quotas.sum(quota => quota.taken) <= start
 
+  // Each category gets one turn for each record that it has left.
+  claim result.size == quotas.sum(quota => quota.left())
+  claim every turn in result { turn < quotas.size }
+  claim every index, quota in quotas { turns_of(result, index) == quota.left() }
+
+  // In a fresh schedule, each is less than one turn away from its share at every cutoff.
+  claim if start == 0 { is_fair(result, quotas, result.size) }
+
   total: Size = start + quotas.sum(quota => quota.left())
   var scheduler = Scheduler.new(quotas, start, total), chosen = List<Size>()
-  for _ in start..total {
+  for now in start..total {
+    invariant scheduler.slack.now == now and scheduler.total == total and chosen.size == now - start
+    invariant every turn in chosen { turn < quotas.size }
+    invariant is_after(scheduler.quotas, quotas, chosen)
+    invariant if start == 0 { scheduler.is_on_track() and is_fair(chosen, quotas, total) }
+
     index = scheduler.choose(phases)
     scheduler.give_turn(index)
     chosen.push(index)
+    prove is_after(scheduler.quotas, quotas, chosen)
+    prove if start == 0 { is_fair(chosen, quotas, total) } by {
+      stays_fair(scheduler, quotas, chosen)
+    }
   }
 
   chosen
 }
 
 type Scheduler { quotas: List<Quota>, total: Size, slack: Slack }
+  claim @slack.spare.size == @total + 1
+  claim @quotas.sum(quota => quota.size) <= @total
+  claim @quotas.sum(quota => quota.left()) == @total - @slack.now
+  claim every cutoff in @slack.now..@total + 1 {
+    @slack.spare[cutoff] == cutoff - @slack.now - all_owed(@quotas, cutoff, @total)
+  }
 
 fn Scheduler.new(quotas: [Quota], start: Size, total: Size) -> Scheduler {
+  proved require quotas.sum(quota => quota.taken) <= start
+  proved require total == start + quotas.sum(quota => quota.left())
+  claim result.quotas == quotas and result.total == total and result.slack.now == start
+  claim if start == 0 { result.is_on_track() }
+
+  prove quotas.sum(quota => quota.size) <= total
+  prove every cutoff in 0..total + 1 { all_owed(quotas, cutoff, total) <= cutoff } by {
+    owed_fits(quotas, 0, cutoff, total)
+  }
+
   Scheduler { quotas, total, slack: Slack.new(start, spare_turns(quotas, start, total)) }
 }
 
 // Of the categories that may take the next turn, returns the one that wants it soonest.
 fn Scheduler.choose(self, phases: [F64]) -> Size {
+  proved require @slack.now < @total and phases.size == @quotas.size
+  claim result < @quotas.size and @may_take_turn(@quotas[result])
+
   tight = @slack.first_tight()
   var best: Size? = none, soonest = 0.0
   for index, quota in @quotas {
+    invariant if best is some(found) {
+      found < @quotas.size and @may_take_turn(@quotas[found])
+    } else {
+      every earlier in 0..index { not @may_take_turn(@quotas[earlier]) }
+    }
+
     if quota.is_below_share(@slack.now + 1, @total) and quota.is_due_by(tight, @total) {
       wanted = (F64(quota.taken) + phases[index]) / F64(quota.size)
       if best is none or wanted < soonest { (best, soonest) = (index, wanted) }
     }
   }
 
+  prove best is not none by { someone_may_take_turn(self) }
   best else panic("some category can always take the next turn")
 }
 
 fn Scheduler.give_turn(edit self, index: Size) {
+  proved require @slack.now < @total and index < @quotas.size and @may_take_turn(@quotas[index])
+  claim @total == old @total and @slack.now == old @slack.now + 1
+  claim is_after(@quotas, old @quotas, [index])
+  claim if (old self).is_on_track() { @is_on_track() }
+
   edit quota = @quotas[index]
   quota.taken += 1
   @slack.spend(quota.deadline(quota.taken, @total))
+
+  prove every cutoff in @slack.now..@total + 1 {
+    all_owed(@quotas, cutoff, @total)
+      == all_owed(old @quotas, cutoff, @total) - Int(quota.deadline(quota.taken, @total) <= cutoff)
+  } by {
+    turn_pays_one(old @quotas, index, quota, quota.deadline(quota.taken, @total), cutoff, @total)
+  }
 }
 
 // For each cutoff, returns the number of turns from `start` to it, less those that are due by it.
 fn spare_turns(quotas: [Quota], start: Size, total: Size) -> List<Int> {
+  proved require every quota in quotas { quota.size <= total }
+  claim result.size == total + 1
+  claim every cutoff in 0..total + 1 {
+    result[cutoff] == cutoff - start - all_owed(quotas, cutoff, total)
+  }
+
+  counts = count_deadlines(quotas, total)
   var spare = List<Int>(), due = 0
-  for cutoff, count in count_deadlines(quotas, total) {
+  for cutoff, count in counts {
+    invariant due == counts[..cutoff].sum() and spare.size == cutoff
+    invariant every at in 0..cutoff { spare[at] == at - start - all_owed(quotas, at, total) }
+
     due += count
     spare.push(cutoff - start - due)
   }
@@ -64,10 +131,57 @@ fn spare_turns(quotas: [Quota], start: Size, total: Size) -> List<Int> {
 
 // For each cutoff, returns the number of remaining turns that have it as their deadline.
 fn count_deadlines(quotas: [Quota], total: Size) -> List<Int> {
+  proved require every quota in quotas { quota.size <= total }
+  claim result.size == total + 1
+  claim every cutoff in 0..total + 1 {
+    result[..cutoff + 1].sum() == all_owed(quotas, cutoff, total)
+  }
+
   var counts = List.filled(total + 1, 0)
-  for quota in quotas {
-    for taken in quota.taken..quota.size { counts[quota.deadline(taken + 1, total)] += 1 }
+  for index, quota in quotas {
+    invariant counts.size == total + 1
+    invariant every cutoff in 0..total + 1 {
+      counts[..cutoff + 1].sum() == all_owed(quotas[..index], cutoff, total)
+    }
+
+    add_deadlines(edit counts, quota, total)
   }
 
   counts
+}
+
+fn add_deadlines(edit counts: [Int], quota: Quota, total: Size) {
+  proved require counts.size == total + 1 and total > 0
+  claim every cutoff in 0..total + 1 {
+    counts[..cutoff + 1].sum() == (old counts)[..cutoff + 1].sum() + quota.owed(cutoff, total)
+  }
+
+  for taken in quota.taken..quota.size {
+    invariant every cutoff in 0..total + 1 {
+      counts[..cutoff + 1].sum()
+        == (old counts)[..cutoff + 1].sum() + min(taken - quota.taken, quota.owed(cutoff, total))
+    }
+
+    deadline = quota.deadline(taken + 1, total)
+    prove every cutoff in 0..total + 1 {
+      (deadline <= cutoff) == (quota.owed(cutoff, total) > taken - quota.taken)
+    } by {
+      owed_from_deadline(quota, taken + 1, deadline, cutoff, total)
+    }
+
+    counts[deadline] += 1
+  }
+
+  prove every cutoff in 0..total + 1 { quota.owed(cutoff, total) <= quota.left() }
+}
+
+pub spec fn turns_of(chosen: [Size], index: Int) -> Int { chosen.count(turn => turn == index) }
+
+// Whether each category is less than one turn away from its share, in every prefix of `chosen`.
+pub spec fn is_fair(chosen: [Size], quotas: [Quota], total: Int) -> Bool {
+  every cutoff in 0..chosen.size + 1 {
+    every index, quota in quotas {
+      is_near_share(turns_of(chosen[..cutoff], index), quota.size, cutoff, total)
+    }
+  }
 }

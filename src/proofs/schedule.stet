@@ -1,0 +1,116 @@
+// Why some category can always take the next turn, and why a fresh schedule stays in balance.
+part of schedule
+
+spec fn all_owed(quotas: [Quota], cutoff: Int, total: Int) -> Int {
+  quotas.sum(quota => quota.owed(cutoff, total))
+}
+
+// Whether `after` is what the quotas become once the chosen turns have been taken.
+spec fn is_after(after: [Quota], quotas: [Quota], chosen: [Size]) -> Bool {
+  after.size == quotas.size and every index, quota in quotas {
+    after[index].size == quota.size and after[index].taken == quota.taken + turns_of(chosen, index)
+  }
+}
+
+spec fn Scheduler.may_take_turn(self, quota: Quota) -> Bool {
+  @slack.now < @total
+    and quota.taken * @total < (@slack.now + 1) * quota.size
+    and (quota.taken + 1) * @total <= @slack.first_tight() * quota.size
+}
+
+// No category is a whole record ahead, and every cutoff has room for the turns that are due by it.
+spec fn Scheduler.is_on_track(self) -> Bool {
+  (every quota in @quotas { (quota.taken - 1) * @total < @slack.now * quota.size })
+    and every cutoff in @slack.now..@slack.spare.size { @slack.spare[cutoff] >= 0 }
+}
+
+// A category's turn number `count` is owed at its deadline and after it, and not before.
+proof fn owed_from_deadline(quota: Quota, count: Int, deadline: Int, cutoff: Int, total: Int) {
+  require total > 0, cutoff >= 0, count > quota.taken
+  require (deadline - 1) * quota.size < count * total <= deadline * quota.size
+  claim (deadline <= cutoff) == (quota.owed(cutoff, total) >= count - quota.taken)
+
+  prove (deadline <= cutoff) == (count * total <= cutoff * quota.size)
+}
+
+proof fn turn_pays_one(
+  quotas: [Quota],
+  index: Int,
+  after: Quota,
+  deadline: Int,
+  cutoff: Int,
+  total: Int,
+) {
+  require total > 0, cutoff >= 0, 0 <= index < quotas.size
+  require after.size == quotas[index].size, after.taken == quotas[index].taken + 1
+  require (deadline - 1) * after.size < after.taken * total <= deadline * after.size
+  claim all_owed(quotas.with_item_at(index, after), cutoff, total)
+    == all_owed(quotas, cutoff, total) - Int(deadline <= cutoff)
+
+  owed_from_deadline(quotas[index], after.taken, deadline, cutoff, total)
+  prove after.owed(cutoff, total) == quotas[index].owed(cutoff, total) - Int(deadline <= cutoff)
+  sum_with(quotas, index, after, quota => quota.owed(cutoff, total))
+}
+
+// Shares grow by at most one record a turn between them. So categories that have their shares at
+// `from` can't be owed more turns by `cutoff` than there are in between.
+proof fn owed_fits(quotas: [Quota], from: Int, cutoff: Int, total: Int) {
+  require 0 <= from <= cutoff, quotas.sum(quota => quota.size) <= total
+  require every quota in quotas {
+    quota.owed(cutoff, total) == 0 or quota.taken * total >= from * quota.size
+  }
+
+  claim all_owed(quotas, cutoff, total) <= cutoff - from
+
+  if total > 0 {
+    prove every quota in quotas {
+      total * quota.owed(cutoff, total) <= (cutoff - from) * quota.size
+    }
+
+    sum_le(
+      quotas,
+      quota => total * quota.owed(cutoff, total),
+      quota => (cutoff - from) * quota.size,
+    )
+    sum_scaled(
+      quotas,
+      total,
+      quota => quota.owed(cutoff, total),
+      quota => total * quota.owed(cutoff, total),
+    )
+    sum_scaled(quotas, cutoff - from, quota => quota.size, quota => (cutoff - from) * quota.size)
+    prove total * all_owed(quotas, cutoff, total) <= (cutoff - from) * total
+  }
+}
+
+// If every category that's due by the tight cutoff had its share, they wouldn't need the next turn,
+// and so the cutoff wouldn't be tight.
+proof fn someone_may_take_turn(scheduler: Scheduler) {
+  require scheduler.slack.now < scheduler.total
+  claim any quota in scheduler.quotas { scheduler.may_take_turn(quota) }
+
+  if every quota in scheduler.quotas { not scheduler.may_take_turn(quota) } {
+    owed_fits(
+      scheduler.quotas,
+      scheduler.slack.now + 1,
+      scheduler.slack.first_tight(),
+      scheduler.total,
+    )
+  }
+}
+
+proof fn stays_fair(scheduler: Scheduler, quotas: [Quota], chosen: [Size]) {
+  require scheduler.is_on_track(), is_after(scheduler.quotas, quotas, chosen)
+  require every quota in quotas { quota.taken == 0 }
+  require scheduler.slack.now == chosen.size, chosen.size > 0
+  require is_fair(chosen[..chosen.size - 1], quotas, scheduler.total)
+  claim is_fair(chosen, quotas, scheduler.total)
+
+  (now, total) = (chosen.size, scheduler.total)
+  prove all_owed(scheduler.quotas, now, total) <= 0
+  prove every quota in scheduler.quotas { quota.owed(now, total) == 0 }
+  prove every quota in scheduler.quotas { is_near_share(quota.taken, quota.size, now, total) }
+  prove every index, quota in quotas {
+    is_near_share(turns_of(chosen, index), quota.size, now, total)
+  }
+}
