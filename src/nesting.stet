@@ -1,23 +1,49 @@
 // Puts records in order at every level. Each category's records are put in order first, and the
 // schedule then says which category each of the parent's turns draws from.
+part proofs/nesting
+
 import random { Rng }
 import ./phases
-import ./quota { Quota }
-import ./record { Record }
-import ./schedule
+import ./quota { Quota, is_near_share }
+import ./record { Record, count_in, keeps_share, parent_of }
+import ./schedule { is_fair, turns_of }
 
 // Returns the waiting records, in the order in which they should follow those that are done.
 pub fn arrange(done: [Record], waiting: [Record], edit rng: Rng) -> List<Record> {
+  claim is_permutation(result, waiting)
+  claim every category: List<Text> {
+    if done.is_empty() and category.size > 0 { keeps_share(result, category) }
+  }
+
   arrange_below(done, waiting, 0, edit rng)
 }
 
 // Does the same for the records of one category, whose children are named at `depth`.
 fn arrange_below(done: [Record], waiting: [Record], depth: Size, edit rng: Rng) -> List<Record> {
+  claim is_permutation(result, waiting)
+  claim if done.is_empty() { keeps_shares_below(result, depth) }
+
   done_groups = done.group_by(record => record.name_at(depth))
   groups = waiting.group_by(record => record.name_at(depth))
 
   var queues = List<List<Record>>(), quotas = List<Quota>()
-  for name, group in groups {
+  names = groups.keys()
+  for at, name in names {
+    invariant queues.size == at and quotas.size == at
+    invariant every index in 0..at {
+      is_permutation(queues[index], named(waiting, names[index], depth))
+    }
+
+    invariant every index in 0..at { quotas[index].left() == queues[index].size }
+    invariant if done.is_empty() {
+      every index in 0..at {
+        quotas[index].taken == 0
+          and (names[index] is none or keeps_shares_below(queues[index], depth + 1))
+      }
+    }
+
+    group = groups[name]
+    prove group == named(waiting, name, depth)
     group_done = done_groups.get(name) else []
     quotas.push(Quota { size: group_done.size + group.size, taken: group_done.size })
 
@@ -26,16 +52,27 @@ fn arrange_below(done: [Record], waiting: [Record], depth: Size, edit rng: Rng) 
       if name is none {
         shuffled(group, edit rng)
       } else {
+        // allow(may-not-terminate): It goes no deeper than the longest list of categories.
         arrange_below(group_done, group, depth + 1, edit rng)
       }
     )
   }
 
   turns = schedule.turns(quotas, done.size, phases.draw(quotas, done.size, edit rng))
-  interleave(queues, turns)
+  order = interleave(queues, turns)
+
+  prove is_split(waiting, queues, names, depth)
+  proof merge_keeps_records(order, queues, turns, waiting, names, depth)
+  prove if done.is_empty() { keeps_shares_below(order, depth) } by {
+    merge_keeps_shares(order, queues, turns, quotas, names, depth)
+  }
+
+  order
 }
 
 fn shuffled(records: [Record], edit rng: Rng) -> List<Record> {
+  claim is_permutation(result, records)
+
   var order = copy records
   rng.shuffle(edit order)
   order
@@ -43,8 +80,15 @@ fn shuffled(records: [Record], edit rng: Rng) -> List<Record> {
 
 // For each turn, takes the next record from the queue that it names.
 fn interleave(queues: [List<Record>], turns: [Size]) -> List<Record> {
+  proved require every index, queue in queues { turns_of(turns, index) == queue.size }
+  claim is_merge(result, queues, turns)
+
   var order = List<Record>(), taken = List.filled(queues.size, 0)
-  for turn in turns {
+  for at, turn in turns {
+    invariant order.size == at and taken.size == queues.size
+    invariant every index in 0..queues.size { taken[index] == turns_of(turns[..at], index) }
+    invariant every earlier in 0..at { is_drawn_at(order[earlier], queues, turns, earlier) }
+
     order.push(queues[turn][taken[turn]])
     taken[turn] += 1
   }

@@ -1,6 +1,31 @@
+import ./quota { is_near_share }
+
 // `categories` goes from the outermost to the innermost, as in ["North", "Leeds"]. Records may have
 // different numbers of them, or none.
 pub data Record { id: Text, categories: List<Text> = [] }
 
 // Returns the name of the record's category at this depth, or none if it isn't nested that deeply.
 pub fn Record.name_at(self, depth: Size) -> Text? { @categories.get(depth) }
+
+// A category is named by its whole path, and holds the records of the categories inside it. Every
+// record is in the category [].
+pub spec fn Record.is_in(self, category: [Text]) -> Bool { category.is_prefix_of(@categories) }
+
+pub spec fn count_in(records: [Record], category: [Text]) -> Int {
+  records.count(record => record.is_in(category))
+}
+
+pub spec fn parent_of(category: [Text]) -> [Text] { category[..max(category.size - 1, 0)] }
+
+// Whether the category's count in every prefix is less than one record away from its share of its
+// parent's count. A category with no records has no share to keep to.
+pub spec fn keeps_share(order: [Record], category: [Text]) -> Bool {
+  count_in(order, category) == 0 or every cutoff in 0..order.size + 1 {
+    is_near_share(
+      count_in(order[..cutoff], category),
+      count_in(order, category),
+      count_in(order[..cutoff], parent_of(category)),
+      count_in(order, parent_of(category)),
+    )
+  }
+}

@@ -1,0 +1,293 @@
+// Why merging the children's orders loses no record, and keeps the balance at every level.
+part of nesting
+
+spec fn named(records: [Record], name: Text?, depth: Size) -> [Record] {
+  records.filter(record => record.name_at(depth) == name)
+}
+
+// Whether every category keeps its share, inside the one at `depth` that holds all these records.
+spec fn keeps_shares_below(order: [Record], depth: Int) -> Bool {
+  every category: List<Text> {
+    if 0 <= depth < category.size and every record in order { record.is_in(category[..depth]) } {
+      keeps_share(order, category)
+    }
+  }
+}
+
+// Whether each queue has a different name, and only records of that name.
+spec fn is_sorted_out(queues: [List<Record>], names: [Text?], depth: Size) -> Bool {
+  names.size == queues.size
+    and (every j in 0..names.size {
+      every i in 0..j { names[i] != names[j] }
+    })
+    and every index, queue in queues {
+      every record in queue { record.name_at(depth) == names[index] }
+    }
+}
+
+// Whether the queues are the records, grouped by their names at `depth`.
+spec fn is_split(records: [Record], queues: [List<Record>], names: [Text?], depth: Size) -> Bool {
+  names.size == queues.size
+    and (every j in 0..names.size {
+      every i in 0..j { names[i] != names[j] }
+    })
+    and (every record in records { names.has(record.name_at(depth)) })
+    and every index, queue in queues { is_permutation(queue, named(records, names[index], depth)) }
+}
+
+// Whether this is the record that turn number `at` takes from its queue.
+spec fn is_drawn_at(record: Record, queues: [List<Record>], turns: [Size], at: Int) -> Bool {
+  0 <= at < turns.size
+    and turns[at] < queues.size
+    and turns_of(turns[..at], turns[at]) < queues[turns[at]].size
+    and identical(record, queues[turns[at]][turns_of(turns[..at], turns[at])])
+}
+
+spec fn is_merge(order: [Record], queues: [List<Record>], turns: [Size]) -> Bool {
+  order.size == turns.size
+    and (every at in 0..order.size { is_drawn_at(order[at], queues, turns, at) })
+    and every index, queue in queues { turns_of(turns, index) == queue.size }
+}
+
+// If only one queue has records of some kind, a prefix of the merge has as many of them as the part
+// of that queue that has been drawn.
+proof fn merge_follows_queue(
+  order: [Record],
+  queues: [List<Record>],
+  turns: [Size],
+  index: Int,
+  cutoff: Int,
+  is_counted: fn(Record) -> Bool,
+) {
+  require is_merge(order, queues, turns), 0 <= index < queues.size, 0 <= cutoff <= order.size
+  require every other, queue in queues {
+    other == index or every record in queue { not is_counted(record) }
+  }
+
+  decreases cutoff
+  claim 0 <= turns_of(turns[..cutoff], index) <= queues[index].size
+    and order[..cutoff].count(is_counted)
+      == queues[index][..turns_of(turns[..cutoff], index)].count(is_counted)
+
+  if cutoff > 0 {
+    merge_follows_queue(order, queues, turns, index, cutoff - 1, is_counted)
+    prove is_drawn_at(order[cutoff - 1], queues, turns, cutoff - 1)
+    prove turns_of(turns[..cutoff], index)
+      == turns_of(turns[..cutoff - 1], index) + Int(turns[cutoff - 1] == index)
+    prove order[..cutoff].count(is_counted)
+      == order[..cutoff - 1].count(is_counted) + Int(is_counted(order[cutoff - 1]))
+  }
+}
+
+proof fn merge_keeps_records(
+  order: [Record],
+  queues: [List<Record>],
+  turns: [Size],
+  records: [Record],
+  names: [Text?],
+  depth: Size,
+) {
+  require is_merge(order, queues, turns), is_split(records, queues, names, depth)
+  claim is_sorted_out(queues, names, depth)
+  claim is_permutation(order, records)
+
+  prove every index, queue in queues {
+    every record in queue { record.name_at(depth) == names[index] }
+  } by {
+    permutation_all(
+      queue,
+      named(records, names[index], depth),
+      other => other.name_at(depth) == names[index],
+    )
+  }
+
+  prove every at, record in order { names.has(record.name_at(depth)) } by {
+    prove is_drawn_at(record, queues, turns, at)
+    prove record.name_at(depth) == names[turns[at]]
+  }
+
+  prove every record in order + records { order.count_of(record) == records.count_of(record) } by {
+    prove names.has(record.name_at(depth))
+    if names.find_where(name => name == record.name_at(depth)) is some(index) {
+      merge_follows_queue(
+        order,
+        queues,
+        turns,
+        index,
+        order.size,
+        other => identical(other, record),
+      )
+      prove order.count_of(record) == queues[index].count_of(record)
+      permutation_count_of(queues[index], named(records, names[index], depth), record)
+      prove named(records, names[index], depth).count_of(record) == records.count_of(record)
+    }
+  }
+}
+
+proof fn merge_keeps_shares(
+  order: [Record],
+  queues: [List<Record>],
+  turns: [Size],
+  quotas: [Quota],
+  names: [Text?],
+  depth: Size,
+) {
+  require is_merge(order, queues, turns), is_sorted_out(queues, names, depth)
+  require is_fair(turns, quotas, turns.size), quotas.size == queues.size
+  require every index, queue in queues { quotas[index].size == queue.size }
+  require every index, queue in queues {
+    names[index] is none or keeps_shares_below(queue, depth + 1)
+  }
+
+  claim keeps_shares_below(order, depth)
+
+  prove every category: List<Text> {
+    if depth < category.size and every record in order { record.is_in(category[..depth]) } {
+      keeps_share(order, category)
+    }
+  } by {
+    if order.find_where(record => record.is_in(category)) is some(at) {
+      prove is_drawn_at(order[at], queues, turns, at)
+      index = turns[at]
+      prove names[index] == category[depth]
+      prove is_holder(order, queues, turns, index, category, depth) by {
+        finds_holder(order, queues, turns, names, index, category, depth)
+      }
+
+      if category.size == depth + 1 {
+        child_keeps_share(order, queues, turns, quotas, index, category, depth)
+      } else {
+        descendant_keeps_share(order, queues, turns, index, category, depth)
+      }
+    }
+  }
+}
+
+// Whether this queue has just the records of the child that leads to the category.
+spec fn is_holder(
+  order: [Record],
+  queues: [List<Record>],
+  turns: [Size],
+  index: Int,
+  category: [Text],
+  depth: Size,
+) -> Bool {
+  is_merge(order, queues, turns)
+    and 0 <= index < queues.size
+    and depth < category.size
+    and (every record in queues[index] { record.is_in(category[..depth + 1]) })
+    and every other, queue in queues {
+      other == index or every record in queue { not record.is_in(category[..depth + 1]) }
+    }
+}
+
+proof fn is_in_child(record: Record, category: [Text], depth: Size) {
+  require depth < category.size
+  claim record.is_in(category[..depth + 1])
+    == (record.is_in(category[..depth]) and record.name_at(depth) == category[depth])
+}
+
+proof fn finds_holder(
+  order: [Record],
+  queues: [List<Record>],
+  turns: [Size],
+  names: [Text?],
+  index: Int,
+  category: [Text],
+  depth: Size,
+) {
+  require is_merge(order, queues, turns), is_sorted_out(queues, names, depth)
+  require 0 <= index < queues.size, depth < category.size, names[index] == category[depth]
+  require every record in order { record.is_in(category[..depth]) }
+  claim is_holder(order, queues, turns, index, category, depth)
+
+  name = names[index]
+  parent = category[..depth]
+  merge_follows_queue(
+    order,
+    queues,
+    turns,
+    index,
+    order.size,
+    record => record.name_at(depth) == name and not record.is_in(parent),
+  )
+  prove queues[index].count(record => record.name_at(depth) == name and not record.is_in(parent))
+    == 0
+  prove every record in queues[index] { record.is_in(category[..depth]) }
+  prove every other, queue in queues {
+    every record in queue { record.is_in(category[..depth + 1]) == (other == index) }
+  } by {
+    is_in_child(record, category, depth)
+  }
+}
+
+// A child's count is its number of turns, and its parent's count is the cutoff.
+proof fn child_keeps_share(
+  order: [Record],
+  queues: [List<Record>],
+  turns: [Size],
+  quotas: [Quota],
+  index: Int,
+  category: [Text],
+  depth: Size,
+) {
+  require is_holder(order, queues, turns, index, category, depth), category.size == depth + 1
+  require is_fair(turns, quotas, turns.size),
+    index < quotas.size,
+    quotas[index].size == queues[index].size
+  require every record in order { record.is_in(category[..depth]) }
+  claim keeps_share(order, category)
+
+  prove category[..depth + 1] == category
+  prove every cutoff in 0..order.size + 1 {
+    count_in(order[..cutoff], category) == turns_of(turns[..cutoff], index)
+  } by {
+    merge_follows_queue(order, queues, turns, index, cutoff, record => record.is_in(category))
+  }
+
+  prove every cutoff in 0..order.size + 1 {
+    count_in(order[..cutoff], parent_of(category)) == cutoff
+  }
+
+  prove count_in(order[..order.size], category) == quotas[index].size
+  prove count_in(order, parent_of(category)) == order.size
+}
+
+// A deeper category and its parent are both in one queue, and the merge keeps that queue's order.
+proof fn descendant_keeps_share(
+  order: [Record],
+  queues: [List<Record>],
+  turns: [Size],
+  index: Int,
+  category: [Text],
+  depth: Size,
+) {
+  require is_holder(order, queues, turns, index, category, depth), category.size > depth + 1
+  require keeps_share(queues[index], category)
+  claim keeps_share(order, category)
+
+  (queue, parent) = (queues[index], parent_of(category))
+  prove every record: Record {
+    if record.is_in(category) or record.is_in(parent) { record.is_in(category[..depth + 1]) }
+  }
+
+  merge_follows_queue(order, queues, turns, index, order.size, record => record.is_in(category))
+  merge_follows_queue(order, queues, turns, index, order.size, record => record.is_in(parent))
+  (size, parent_size) = (count_in(order, category), count_in(order, parent))
+  prove size == count_in(queue, category) and parent_size == count_in(queue, parent)
+  prove every cutoff in 0..order.size + 1 {
+    size == 0
+      or is_near_share(
+        count_in(order[..cutoff], category),
+        size,
+        count_in(order[..cutoff], parent),
+        parent_size,
+      )
+  } by {
+    merge_follows_queue(order, queues, turns, index, cutoff, record => record.is_in(category))
+    merge_follows_queue(order, queues, turns, index, cutoff, record => record.is_in(parent))
+    drawn = turns_of(turns[..cutoff], index)
+    prove count_in(order[..cutoff], category) == count_in(queue[..drawn], category)
+    prove count_in(order[..cutoff], parent) == count_in(queue[..drawn], parent)
+  }
+}
