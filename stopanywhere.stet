@@ -10,7 +10,7 @@ pub module
 import random { Rng }
 import ./src/balance
 import ./src/nesting
-import ./src/record as record_types
+import ./src/record as record_types { keeps_share }
 
 pub type Record = record_types.Record
 pub type Balance = balance.Balance
@@ -36,15 +36,36 @@ pub Problem is Shown {
 // The records in their order. The first `handed_out_count` of them have been handed out.
 pub type Order { pub readonly records: List<Record>, pub readonly handed_out_count: Size }
   where handed_out_count <= records.size
+  // No id appears twice.
+  claim has_distinct_ids(@records)
+  // Nothing changes, moves or takes back a record that has been handed out.
+  claim every method { (old self).handed_out().is_prefix_of(@handed_out()) }
 
 // Makes a fresh order. The same list of records and the same random numbers give the same order.
 pub fn Order.new(records: [Record], edit rng: Rng) -> Order fails Problem {
+  claim succeeds == has_distinct_ids(records)
+
+  // Every record appears exactly once.
+  claim if succeeds {
+    is_permutation(result.records, records) and result.handed_out_count == 0
+  }
+
+  // In any prefix, each category is less than one record away from its share of its parent's count.
+  claim if succeeds {
+    every category: List<Text> { category.is_empty() or keeps_share(result.records, category) }
+  }
+
   check_ids(records)
   Order { records: nesting.arrange([], records, edit rng), handed_out_count: 0 }
 }
 
 // Picks up an order from its saved `handed_out()` and `remainder()`, without reordering them.
 pub fn Order.restore(handed_out: [Record], remainder: [Record]) -> Order fails Problem {
+  claim succeeds == has_distinct_ids(handed_out + remainder)
+  claim if succeeds {
+    result.handed_out() == handed_out and result.remainder() == remainder
+  }
+
   records = handed_out + remainder
   check_ids(records)
   Order { records, handed_out_count: handed_out.size }
@@ -55,10 +76,19 @@ pub fn Order.handed_out(self) -> [Record] { @records[..@handed_out_count] }
 pub fn Order.remainder(self) -> [Record] { @records[@handed_out_count..] }
 
 // Hands out the next record, or returns none if there are no more.
-pub fn Order.next(edit self) -> Record? { @hand_out(1).first() }
+pub fn Order.next(edit self) -> Record? {
+  claim result == (old self).remainder().first()
+  claim @records == old @records
+  claim @handed_out_count == old @handed_out_count + Int(result is not none)
+
+  @hand_out(1).first()
+}
 
 // Hands out the next `count` records, or all that remain if there are fewer.
 pub fn Order.hand_out(edit self, count: Size) -> List<Record> {
+  claim result.size == min(count, (old self).remainder().size)
+  claim @records == old @records and @handed_out() == (old self).handed_out() + result
+
   batch = copy @remainder().first_items(count)
   @handed_out_count += batch.size
   batch
@@ -78,12 +108,30 @@ pub fn Order.balance_at(self, cutoff: Int) -> List<Balance> fails Problem {
 // shares. So a category that's now behind catches up first, and one that's ahead waits.
 pub fn Order.revise(edit self, edit rng: Rng, add: [Record] = [], withdraw: [Text] = [])
     fails Problem {
+  spec wanted = (old self).remainder().filter(record => not withdraw.has(record.id)) + add
+
+  claim succeeds
+    == ((old self).can_withdraw(withdraw) and has_distinct_ids((old self).handed_out() + wanted))
+
+  // The records that were handed out aren't disturbed.
+  claim @handed_out() == (old self).handed_out()
+
+  // The remainder has just the records that were asked for, or else nothing has changed.
+  claim if succeeds { is_permutation(@remainder(), wanted) } else { identical(self, old self) }
+
   waiting = @remainder_without(withdraw) + add
   check_ids(@handed_out() + waiting)
-  @records = @handed_out() + nesting.arrange(@handed_out(), waiting, edit rng)
+  remainder = nesting.arrange(@handed_out(), waiting, edit rng)
+  prove is_permutation(@handed_out() + remainder, @handed_out() + waiting)
+  @records = @handed_out() + remainder
 }
 
 fn Order.remainder_without(self, ids: [Text]) -> List<Record> fails Problem {
+  claim succeeds == @can_withdraw(ids)
+  claim if succeeds {
+    result == @remainder().filter(record => not ids.has(record.id))
+  }
+
   known = ids_of(@records)
   handed_out = ids_of(@handed_out())
   for id in ids {
@@ -96,12 +144,35 @@ fn Order.remainder_without(self, ids: [Text]) -> List<Record> fails Problem {
   @remainder().filter(record => not withdrawn.has(record.id))
 }
 
-fn ids_of(records: [Record]) -> Set<Text> { Set.of(records.map(record => record.id)) }
+fn ids_of(records: [Record]) -> Set<Text> {
+  claim every id: Text { result.has(id) == has_id(records, id) }
+
+  Set.of(records.map(record => record.id))
+}
 
 // A repeated id is refused, since it may be one record that would be reviewed twice.
 fn check_ids(records: [Record]) fails Problem {
+  claim succeeds == has_distinct_ids(records)
+
   var seen = Set<Text>()
-  for record in records {
+  for at, record in records {
+    invariant has_distinct_ids(records[..at])
+    invariant every id: Text { seen.has(id) == has_id(records[..at], id) }
+
     if not seen.add(record.id) { fail :duplicate_id(record.id) }
   }
+}
+
+spec fn has_id(records: [Record], id: Text) -> Bool {
+  any record in records { record.id == id }
+}
+
+pub spec fn has_distinct_ids(records: [Record]) -> Bool {
+  every j in 0..records.size {
+    every i in 0..j { records[i].id != records[j].id }
+  }
+}
+
+pub spec fn Order.can_withdraw(self, ids: [Text]) -> Bool {
+  every id in ids { has_id(@records, id) and not has_id(@handed_out(), id) }
 }
