@@ -97,6 +97,9 @@ pub fn Order.hand_out(edit self, count: Size) -> List<Record> {
 // Returns how every category stands after the first `cutoff` records, whether or not they've been
 // handed out yet. The list is sorted by name, with each parent before its children.
 pub fn Order.balance_at(self, cutoff: Int) -> List<Balance> fails Problem {
+  claim succeeds == (0 <= cutoff <= @records.size)
+  claim if succeeds { balance.is_true_report(result, @records, cutoff) }
+
   if cutoff < 0 or cutoff > @records.size { fail :cutoff_out_of_range(cutoff) }
   balance.at_cutoff(@records, cutoff)
 }

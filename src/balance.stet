@@ -1,5 +1,6 @@
 // Counts how each category stands at a cutoff.
-import ./record { Record }
+import ./quota { is_near_share }
+import ./record { Record, count_in, parent_of }
 
 // `size` and `parent_size` count the records in the whole order, and `count` and `parent_count`
 // those before the cutoff. The parent of an outermost category is the whole order.
@@ -16,17 +17,27 @@ pub fn Balance.share(self) -> F64 { F64(@parent_count * @size) / F64(@parent_siz
 
 // Says whether the count is less than one record away from the share, with no rounding.
 pub fn Balance.is_within_one(self) -> Bool {
+  claim result == is_near_share(@count, @size, @parent_count, @parent_size)
+
   (@count * @parent_size - @parent_count * @size).abs() < @parent_size
 }
 
 // Returns the balance of every category, sorted by name, with each parent before its children.
 pub fn at_cutoff(order: [Record], cutoff: Size) -> List<Balance> {
   require cutoff <= order.size
+  claim is_true_report(result, order, cutoff)
 
   sizes = tally(order)
   counts = tally(order[..cutoff])
   var balances = List<Balance>()
   for category, size in sizes {
+    invariant every balance in balances { balance.is_true_of(order, cutoff) }
+    invariant every listed, _ in sizes {
+      listed.is_empty()
+        or _rest.has(listed)
+        or any balance in balances { balance.category == listed }
+    }
+
     if category.is_empty() { continue }
     parent = category[..category.size - 1]
     balances.push(Balance {
@@ -44,10 +55,41 @@ pub fn at_cutoff(order: [Record], cutoff: Size) -> List<Balance> {
 
 // Counts the records in each category that has any. Every record is in the category [].
 fn tally(records: [Record]) -> Map<List<Text>, Int> {
+  claim every category: List<Text> { (result.get(category) else 0) == count_in(records, category) }
+
   var counts = Map<List<Text>, Int>()
-  for record in records {
-    for depth in 0..record.categories.size + 1 { counts.increment(record.categories[..depth]) }
+  for at, record in records {
+    invariant every category: List<Text> {
+      (counts.get(category) else 0) == count_in(records[..at], category)
+    }
+
+    for depth in 0..record.categories.size + 1 {
+      invariant every category: List<Text> {
+        (counts.get(category) else 0)
+          == count_in(records[..at], category)
+            + Int(category.size < depth and record.is_in(category))
+      }
+
+      counts.increment(record.categories[..depth])
+    }
   }
 
   counts
+}
+
+// Whether every category that has records is listed, and all the counts are right.
+pub spec fn is_true_report(balances: [Balance], order: [Record], cutoff: Int) -> Bool {
+  (every balance in balances { balance.is_true_of(order, cutoff) }) and every category: List<Text> {
+    if category.size > 0 and count_in(order, category) > 0 {
+      any balance in balances { balance.category == category }
+    }
+  }
+}
+
+spec fn Balance.is_true_of(self, order: [Record], cutoff: Int) -> Bool {
+  0 <= cutoff <= order.size
+    and @count == count_in(order[..cutoff], @category)
+    and @size == count_in(order, @category)
+    and @parent_count == count_in(order[..cutoff], parent_of(@category))
+    and @parent_size == count_in(order, parent_of(@category))
 }
