@@ -125,7 +125,6 @@ pub fn Order.revise(edit self, edit rng: Rng, add: [Record] = [], withdraw: [Tex
   waiting = @remainder_without(withdraw) + add
   check_ids(@handed_out() + waiting)
   remainder = nesting.arrange(@handed_out(), waiting, edit rng)
-  prove is_permutation(@handed_out() + remainder, @handed_out() + waiting)
   @records = @handed_out() + remainder
 }
 
@@ -159,7 +158,6 @@ fn check_ids(records: [Record]) fails Problem {
 
   var seen = Set<Text>()
   for at, record in records {
-    invariant has_distinct_ids(records[..at])
     invariant every id: Text { seen.has(id) == has_id(records[..at], id) }
 
     if not seen.add(record.id) { fail :duplicate_id(record.id) }

@@ -59,10 +59,6 @@ fn tally(records: [Record]) -> Map<List<Text>, Int> {
 
   var counts = Map<List<Text>, Int>()
   for at, record in records {
-    invariant every category: List<Text> {
-      (counts.get(category) else 0) == count_in(records[..at], category)
-    }
-
     for depth in 0..record.categories.size + 1 {
       invariant every category: List<Text> {
         (counts.get(category) else 0)

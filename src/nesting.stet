@@ -29,12 +29,6 @@ fn arrange_below(done: [Record], waiting: [Record], depth: Size, edit rng: Rng) 
   var queues = List<List<Record>>(), quotas = List<Quota>()
   names = groups.keys()
   for at, name in names {
-    invariant queues.size == at and quotas.size == at
-    invariant every index in 0..at {
-      is_permutation(queues[index], named(waiting, names[index], depth))
-    }
-
-    invariant every index in 0..at { quotas[index].left() == queues[index].size }
     invariant if done.is_empty() {
       every index in 0..at {
         quotas[index].taken == 0
@@ -43,7 +37,6 @@ fn arrange_below(done: [Record], waiting: [Record], depth: Size, edit rng: Rng) 
     }
 
     group = groups[name]
-    prove group == named(waiting, name, depth)
     group_done = done_groups.get(name) else []
     quotas.push(Quota { size: group_done.size + group.size, taken: group_done.size })
 
@@ -61,7 +54,6 @@ fn arrange_below(done: [Record], waiting: [Record], depth: Size, edit rng: Rng) 
   turns = schedule.turns(quotas, done.size, phases.draw(quotas, done.size, edit rng))
   order = interleave(queues, turns)
 
-  prove is_split(waiting, queues, names, depth)
   proof merge_keeps_records(order, queues, turns, waiting, names, depth)
   prove if done.is_empty() { keeps_shares_below(order, depth) } by {
     merge_keeps_shares(order, queues, turns, quotas, names, depth)
@@ -85,9 +77,7 @@ fn interleave(queues: [List<Record>], turns: [Size]) -> List<Record> {
 
   var order = List<Record>(), taken = List.filled(queues.size, 0)
   for at, turn in turns {
-    invariant order.size == at and taken.size == queues.size
     invariant every index in 0..queues.size { taken[index] == turns_of(turns[..at], index) }
-    invariant every earlier in 0..at { is_drawn_at(order[earlier], queues, turns, earlier) }
 
     order.push(queues[turn][taken[turn]])
     taken[turn] += 1

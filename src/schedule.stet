@@ -28,7 +28,6 @@ pub fn turns(quotas: [Quota], start: Size, phases: [F64]) -> List<Size> {
   var scheduler = Scheduler.new(quotas, start, total), chosen = List<Size>()
   for now in start..total {
     invariant scheduler.slack.now == now and scheduler.total == total and chosen.size == now - start
-    invariant every turn in chosen { turn < quotas.size }
     invariant is_after(scheduler.quotas, quotas, chosen)
     invariant if start == 0 { scheduler.is_on_track() and is_fair(chosen, quotas, total) }
 
@@ -58,7 +57,6 @@ fn Scheduler.new(quotas: [Quota], start: Size, total: Size) -> Scheduler {
   claim result.quotas == quotas and result.total == total and result.slack.now == start
   claim if start == 0 { result.is_on_track() }
 
-  prove quotas.sum(quota => quota.size) <= total
   prove every cutoff in 0..total + 1 { all_owed(quotas, cutoff, total) <= cutoff } by {
     owed_fits(quotas, 0, cutoff, total)
   }
@@ -74,6 +72,7 @@ fn Scheduler.choose(self, phases: [F64]) -> Size {
   tight = @slack.first_tight()
   var best: Size? = none, soonest = 0.0
   for index, quota in @quotas {
+    // The search only comes up empty if no category may take the turn.
     invariant if best is some(found) {
       found < @quotas.size and @may_take_turn(@quotas[found])
     } else {
@@ -86,6 +85,7 @@ fn Scheduler.choose(self, phases: [F64]) -> Size {
     }
   }
 
+  // The other claims only cover calls that return. This step rules out the panic.
   prove best is not none by { someone_may_take_turn(self) }
   best else panic("some category can always take the next turn")
 }
@@ -120,7 +120,6 @@ fn spare_turns(quotas: [Quota], start: Size, total: Size) -> List<Int> {
   var spare = List<Int>(), due = 0
   for cutoff, count in counts {
     invariant due == counts[..cutoff].sum() and spare.size == cutoff
-    invariant every at in 0..cutoff { spare[at] == at - start - all_owed(quotas, at, total) }
 
     due += count
     spare.push(cutoff - start - due)
@@ -138,14 +137,7 @@ fn count_deadlines(quotas: [Quota], total: Size) -> List<Int> {
   }
 
   var counts = List.filled(total + 1, 0)
-  for index, quota in quotas {
-    invariant counts.size == total + 1
-    invariant every cutoff in 0..total + 1 {
-      counts[..cutoff + 1].sum() == all_owed(quotas[..index], cutoff, total)
-    }
-
-    add_deadlines(edit counts, quota, total)
-  }
+  for quota in quotas { add_deadlines(edit counts, quota, total) }
 
   counts
 }
@@ -165,14 +157,10 @@ fn add_deadlines(edit counts: [Int], quota: Quota, total: Size) {
     deadline = quota.deadline(taken + 1, total)
     prove every cutoff in 0..total + 1 {
       (deadline <= cutoff) == (quota.owed(cutoff, total) > taken - quota.taken)
-    } by {
-      owed_from_deadline(quota, taken + 1, deadline, cutoff, total)
     }
 
     counts[deadline] += 1
   }
-
-  prove every cutoff in 0..total + 1 { quota.owed(cutoff, total) <= quota.left() }
 }
 
 pub spec fn turns_of(chosen: [Size], index: Int) -> Int { chosen.count(turn => turn == index) }

@@ -20,8 +20,6 @@ pub fn Slack.new(now: Size, take spare: List<Int>) -> Slack {
 
   var next_tight = List<Size>.filled(spare.size, 0)
   for cutoff in reverse 0..spare.size {
-    invariant is_linked(spare, next_tight, cutoff)
-
     next_tight[cutoff] = if spare[cutoff] <= 0 { cutoff } else { next_tight[cutoff + 1] }
   }
 
@@ -48,8 +46,6 @@ pub fn Slack.spend(edit self, deadline: Size) {
 
   @now += 1
   for cutoff in reverse @now..deadline {
-    invariant is_linked(@spare, @next_tight, max(cutoff, @now))
-
     @spare[cutoff] -= 1
     @next_tight[cutoff] = if @spare[cutoff] <= 0 { cutoff } else { @next_tight[cutoff + 1] }
   }

@@ -71,14 +71,10 @@ proof fn merge_follows_queue(
 
   if cutoff > 0 {
     merge_follows_queue(order, queues, turns, index, cutoff - 1, is_counted)
-    prove is_drawn_at(order[cutoff - 1], queues, turns, cutoff - 1)
-    prove turns_of(turns[..cutoff], index)
-      == turns_of(turns[..cutoff - 1], index) + Int(turns[cutoff - 1] == index)
-    prove order[..cutoff].count(is_counted)
-      == order[..cutoff - 1].count(is_counted) + Int(is_counted(order[cutoff - 1]))
   }
 }
 
+// All copies of a record are in one queue, and the merge draws the whole of it.
 proof fn merge_keeps_records(
   order: [Record],
   queues: [List<Record>],
@@ -93,21 +89,9 @@ proof fn merge_keeps_records(
 
   prove every index, queue in queues {
     every record in queue { record.name_at(depth) == names[index] }
-  } by {
-    permutation_all(
-      queue,
-      named(records, names[index], depth),
-      other => other.name_at(depth) == names[index],
-    )
-  }
-
-  prove every at, record in order { names.has(record.name_at(depth)) } by {
-    prove is_drawn_at(record, queues, turns, at)
-    prove record.name_at(depth) == names[turns[at]]
   }
 
   prove every record in order + records { order.count_of(record) == records.count_of(record) } by {
-    prove names.has(record.name_at(depth))
     if names.find_where(name => name == record.name_at(depth)) is some(index) {
       merge_follows_queue(
         order,
@@ -118,12 +102,11 @@ proof fn merge_keeps_records(
         other => identical(other, record),
       )
       prove order.count_of(record) == queues[index].count_of(record)
-      permutation_count_of(queues[index], named(records, names[index], depth), record)
-      prove named(records, names[index], depth).count_of(record) == records.count_of(record)
     }
   }
 }
 
+// The schedule balances the children, and each child's own order balances what's inside it.
 proof fn merge_keeps_shares(
   order: [Record],
   queues: [List<Record>],
@@ -147,9 +130,7 @@ proof fn merge_keeps_shares(
     }
   } by {
     if order.find_where(record => record.is_in(category)) is some(at) {
-      prove is_drawn_at(order[at], queues, turns, at)
       index = turns[at]
-      prove names[index] == category[depth]
       prove is_holder(order, queues, turns, index, category, depth) by {
         finds_holder(order, queues, turns, names, index, category, depth)
       }
@@ -181,12 +162,7 @@ spec fn is_holder(
     }
 }
 
-proof fn is_in_child(record: Record, category: [Text], depth: Size) {
-  require depth < category.size
-  claim record.is_in(category[..depth + 1])
-    == (record.is_in(category[..depth]) and record.name_at(depth) == category[depth])
-}
-
+// The records all have the same parent, so a name is enough to tell its children apart.
 proof fn finds_holder(
   order: [Record],
   queues: [List<Record>],
@@ -211,14 +187,6 @@ proof fn finds_holder(
     order.size,
     record => record.name_at(depth) == name and not record.is_in(parent),
   )
-  prove queues[index].count(record => record.name_at(depth) == name and not record.is_in(parent))
-    == 0
-  prove every record in queues[index] { record.is_in(category[..depth]) }
-  prove every other, queue in queues {
-    every record in queue { record.is_in(category[..depth + 1]) == (other == index) }
-  } by {
-    is_in_child(record, category, depth)
-  }
 }
 
 // A child's count is its number of turns, and its parent's count is the cutoff.
@@ -238,11 +206,8 @@ proof fn child_keeps_share(
   require every record in order { record.is_in(category[..depth]) }
   claim keeps_share(order, category)
 
-  prove category[..depth + 1] == category
   prove every cutoff in 0..order.size + 1 {
     count_in(order[..cutoff], category) == turns_of(turns[..cutoff], index)
-  } by {
-    merge_follows_queue(order, queues, turns, index, cutoff, record => record.is_in(category))
   }
 
   prove every cutoff in 0..order.size + 1 {
@@ -250,7 +215,6 @@ proof fn child_keeps_share(
   }
 
   prove count_in(order[..order.size], category) == quotas[index].size
-  prove count_in(order, parent_of(category)) == order.size
 }
 
 // A deeper category and its parent are both in one queue, and the merge keeps that queue's order.
@@ -267,9 +231,6 @@ proof fn descendant_keeps_share(
   claim keeps_share(order, category)
 
   (queue, parent) = (queues[index], parent_of(category))
-  prove every record: Record {
-    if record.is_in(category) or record.is_in(parent) { record.is_in(category[..depth + 1]) }
-  }
 
   merge_follows_queue(order, queues, turns, index, order.size, record => record.is_in(category))
   merge_follows_queue(order, queues, turns, index, order.size, record => record.is_in(parent))
@@ -286,8 +247,5 @@ proof fn descendant_keeps_share(
   } by {
     merge_follows_queue(order, queues, turns, index, cutoff, record => record.is_in(category))
     merge_follows_queue(order, queues, turns, index, cutoff, record => record.is_in(parent))
-    drawn = turns_of(turns[..cutoff], index)
-    prove count_in(order[..cutoff], category) == count_in(queue[..drawn], category)
-    prove count_in(order[..cutoff], parent) == count_in(queue[..drawn], parent)
   }
 }

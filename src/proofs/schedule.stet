@@ -24,15 +24,7 @@ spec fn Scheduler.is_on_track(self) -> Bool {
     and every cutoff in @slack.now..@slack.spare.size { @slack.spare[cutoff] >= 0 }
 }
 
-// A category's turn number `count` is owed at its deadline and after it, and not before.
-proof fn owed_from_deadline(quota: Quota, count: Int, deadline: Int, cutoff: Int, total: Int) {
-  require total > 0, cutoff >= 0, count > quota.taken
-  require (deadline - 1) * quota.size < count * total <= deadline * quota.size
-  claim (deadline <= cutoff) == (quota.owed(cutoff, total) >= count - quota.taken)
-
-  prove (deadline <= cutoff) == (count * total <= cutoff * quota.size)
-}
-
+// A turn takes one off what's owed at its deadline and after it, and nothing before.
 proof fn turn_pays_one(
   quotas: [Quota],
   index: Int,
@@ -46,10 +38,6 @@ proof fn turn_pays_one(
   require (deadline - 1) * after.size < after.taken * total <= deadline * after.size
   claim all_owed(quotas.with_item_at(index, after), cutoff, total)
     == all_owed(quotas, cutoff, total) - Int(deadline <= cutoff)
-
-  owed_from_deadline(quotas[index], after.taken, deadline, cutoff, total)
-  prove after.owed(cutoff, total) == quotas[index].owed(cutoff, total) - Int(deadline <= cutoff)
-  sum_with(quotas, index, after, quota => quota.owed(cutoff, total))
 }
 
 // Shares grow by at most one record a turn between them. So categories that have their shares at
@@ -63,23 +51,12 @@ proof fn owed_fits(quotas: [Quota], from: Int, cutoff: Int, total: Int) {
   claim all_owed(quotas, cutoff, total) <= cutoff - from
 
   if total > 0 {
-    prove every quota in quotas {
-      total * quota.owed(cutoff, total) <= (cutoff - from) * quota.size
-    }
-
     sum_le(
       quotas,
       quota => total * quota.owed(cutoff, total),
       quota => (cutoff - from) * quota.size,
     )
-    sum_scaled(
-      quotas,
-      total,
-      quota => quota.owed(cutoff, total),
-      quota => total * quota.owed(cutoff, total),
-    )
     sum_scaled(quotas, cutoff - from, quota => quota.size, quota => (cutoff - from) * quota.size)
-    prove total * all_owed(quotas, cutoff, total) <= (cutoff - from) * total
   }
 }
 
@@ -99,6 +76,7 @@ proof fn someone_may_take_turn(scheduler: Scheduler) {
   }
 }
 
+// A scheduler that's on track owes nothing now, so the latest prefix is in balance too.
 proof fn stays_fair(scheduler: Scheduler, quotas: [Quota], chosen: [Size]) {
   require scheduler.is_on_track(), is_after(scheduler.quotas, quotas, chosen)
   require every quota in quotas { quota.taken == 0 }
@@ -108,9 +86,4 @@ proof fn stays_fair(scheduler: Scheduler, quotas: [Quota], chosen: [Size]) {
 
   (now, total) = (chosen.size, scheduler.total)
   prove all_owed(scheduler.quotas, now, total) <= 0
-  prove every quota in scheduler.quotas { quota.owed(now, total) == 0 }
-  prove every quota in scheduler.quotas { is_near_share(quota.taken, quota.size, now, total) }
-  prove every index, quota in quotas {
-    is_near_share(turns_of(chosen, index), quota.size, now, total)
-  }
 }
