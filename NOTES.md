@@ -13,3 +13,13 @@
 4. A revision adds and withdraws just what I asked, and one that's refused changes nothing.
 5. The balance I'm shown is the true count at that cutoff.
 6. No record is held back because of where I listed it, or because its category is small.
+
+## Other rules
+- Ids and category names are compared byte for byte, so "North" and "north" differ. Either may be empty.
+- A category is its whole path, so North/Main and South/Main are different offices.
+- Records may have any number of categories, or none. Those that stop at a parent which also has children share one quota beside those children, and have no row of their own in a balance.
+- Every revision draws the whole remainder again, even if it adds and withdraws nothing.
+- Withdrawals apply before additions, so one revision can move a waiting record to another category. A withdrawn id may be added again later.
+- Naming an id twice in one withdrawal is the same as naming it once.
+- A cutoff below 0 or past the end of the order is refused.
+- A restored order is taken as it was saved. Its ids are checked, and its balance isn't.
