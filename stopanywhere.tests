@@ -15,6 +15,12 @@ test "each record is handed out once, in proportion" (places: List<Place>, seed:
   expect order.handed_out() == reviewed and order.remainder().is_empty()
 }
 
+// An auditor may repeat an order with a later version of this package.
+test "a seed gives the fresh order that it always has" {
+  order = fresh(batch("N/a", 3) + batch("N/b", 2) + batch("N", 1) + batch("S", 3) + batch("W", 1))
+  expect ids(order.records).join(" ") == "N#0 S#0 W#0 N/a#0 N/b#0 S#1 N/a#1 N/a#2 S#2 N/b#1"
+}
+
 test "batches follow the order, and the last one may be short" {
   var order = fresh(batch("North", 5))
   planned = copy order.records
