@@ -8,6 +8,9 @@ import ./quota { Quota, is_near_share }
 import ./record { Record, count_in, keeps_share, parent_of }
 import ./schedule { is_fair, turns_of }
 
+// One parent's records, by the name of their child. Those that stop at the parent have none.
+type Groups = Map<Text?, List<Record>>
+
 // Returns the waiting records, in the order in which they should follow those that are done.
 pub fn arrange(done: [Record], waiting: [Record], edit rng: Rng) -> List<Record> {
   claim is_permutation(result, waiting)
@@ -51,7 +54,7 @@ fn arrange_below(done: [Record], waiting: [Record], depth: Size, edit rng: Rng) 
     )
   }
 
-  turns = schedule.turns(quotas, done.size, phases.draw(quotas, done.size, edit rng))
+  turns = schedule.turns(quotas, done.size, draw_phases(quotas, groups, done_groups, edit rng))
   order = interleave(queues, turns)
 
   proof merge_keeps_records(order, queues, turns, waiting, names, depth)
@@ -60,6 +63,23 @@ fn arrange_below(done: [Record], waiting: [Record], depth: Size, edit rng: Rng) 
   }
 
   order
+}
+
+// Returns a phase for each group that's waiting. Those that have finished get no more turns, but
+// the turns that they had still say something about the others' phases.
+fn draw_phases(quotas: [Quota], waiting: Groups, done: Groups, edit rng: Rng) -> List<F64> {
+  var names = waiting.keys(), all_quotas = copy quotas
+  for name, group in done {
+    if waiting.has(name) { continue }
+    names.push(name)
+    all_quotas.push(Quota { size: group.size, taken: group.size })
+  }
+
+  // Groups are in the order of their first records.
+  leader = if done.keys().first() is some(name) { names.find(name) } else { none }
+  var drawn = phases.draw(all_quotas, leader, edit rng)
+  drawn.truncate(quotas.size)
+  drawn
 }
 
 fn shuffled(records: [Record], edit rng: Rng) -> List<Record> {

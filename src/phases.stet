@@ -5,25 +5,101 @@
 import random { Rng }
 import ./quota { Quota }
 
-// Returns a phase for each quota, for a parent that has taken `start` turns.
-pub fn draw(quotas: [Quota], start: Size, edit rng: Rng) -> List<F64> {
-  total: Size = start + quotas.sum(quota => quota.left())
+// How many times `settle` draws each phase again. More made no difference that we could measure.
+const sweeps = 4
+
+// The time between one wanted turn and the next. A parent's turns run from time 0 to time 1.
+data Gap { from: F64, to: F64 }
+
+// This is wider than any category's gap, even before its first turn or after its last.
+const all_time = Gap { from: -1.0, to: 2.0 }
+
+// Returns a phase for each of a parent's quotas, which have to include those with no records left.
+// `leader` is the index of the one that had the parent's first turn, if that has been taken.
+pub fn draw(quotas: [Quota], leader: Size?, edit rng: Rng) -> List<F64> {
+  claim result.size == quotas.size
+
+  start: Size = quotas.sum(quota => quota.taken)
+  total: Size = quotas.sum(quota => quota.size)
   var phases = quotas.map(quota => draw_one(quota, start, total, edit rng))
 
-  // Independent phases would favor large categories for the first turn. So it goes to the category
-  // of a record that's drawn at random. Partway through, that category may have to wait, and doing
-  // this there makes the bias worse.
-  if start == 0 and rng.weighted(quotas.map(quota => F64(quota.size))) is some(first) {
+  if leader is some(index) {
+    // If a revision has upset the balance, no phases could have led to the turns that were taken.
+    if quotas.all(quota => behind(quota, start, total).abs() < 1.0) {
+      settle(edit phases, quotas, index, edit rng)
+    }
+  } else if rng.weighted(quotas.map(quota => F64(quota.size))) is some(first) {
+    // Independent phases would favor large categories for the first turn. So it goes to the
+    // category of a record that's drawn at random.
     phases[first] = 0.0
   }
 
   phases
 }
 
+// Returns how many records the category is below its share.
+fn behind(quota: Quota, start: Size, total: Size) -> F64 {
+  F64(start * quota.size - quota.taken * total) / F64(total)
+}
+
 // A category that's in balance gets a phase that agrees with the turns that it has had. Otherwise
 // each revision would rush the small categories that are still waiting to the front.
 fn draw_one(quota: Quota, start: Size, total: Size, edit rng: Rng) -> F64 {
-  behind = F64(start * quota.size - quota.taken * total) / F64(total)
-  if behind.abs() >= 1.0 { return rng.float() }
-  max(behind, 0.0) + (1.0 - behind.abs()) * rng.float()
+  lag = behind(quota, start, total)
+  if lag.abs() >= 1.0 { return rng.float() }
+  max(lag, 0.0) + (1.0 - lag.abs()) * rng.float()
+}
+
+// Makes the phases like those of a fresh order that began with the turns that were taken.
+//
+// `draw_one` restarts the clock partway between two turns, but a revision comes just after one.
+// That costs a small category up to half its chance of the next turn, which adds up over many
+// revisions. So each phase is drawn again from all that agree with the others, wherever that puts
+// the clock. This is Gibbs sampling.
+fn settle(edit phases: [F64], quotas: [Quota], leader: Size, edit rng: Rng) {
+  var free = List.filled_by(quotas.size, index => index), fixed = all_time
+  if fits_phase_zero(quotas[leader], quotas) {
+    phases[leader] = 0.0
+    fixed = gap_of(quotas[leader], 0.0)
+    free.remove(leader)
+  }
+
+  for _ in 0..sweeps {
+    // A fixed order would favor categories by where they're listed.
+    rng.shuffle(edit free)
+
+    // What the gaps of the categories before and after each one have in common.
+    var earlier = all_time, later = List.filled(free.size + 1, fixed)
+    for at, index in reverse free {
+      later[at] = later[at + 1].overlap(gap_of(quotas[index], phases[index]))
+    }
+
+    for at, index in free {
+      phases[index] = draw_overlapping(quotas[index], earlier.overlap(later[at + 1]), edit rng)
+      earlier = earlier.overlap(gap_of(quotas[index], phases[index]))
+    }
+  }
+}
+
+// A fresh order's leader has phase 0. That can't be so if it would then have wanted another turn
+// before one that a sibling has had.
+fn fits_phase_zero(leader: Quota, quotas: [Quota]) -> Bool {
+  quotas.all(quota => (quota.taken - 1) * leader.size < leader.taken * quota.size)
+}
+
+// Returns the time between the category's last turn and its next, as it wanted them.
+fn gap_of(quota: Quota, phase: F64) -> Gap {
+  next = F64(quota.taken) + phase
+  Gap { from: (next - 1.0) / F64(quota.size), to: next / F64(quota.size) }
+}
+
+fn Gap.overlap(self, other: Gap) -> Gap {
+  Gap { from: max(@from, other.from), to: min(@to, other.to) }
+}
+
+// Draws evenly from the phases for which the category's gap overlaps this one.
+fn draw_overlapping(quota: Quota, gap: Gap, edit rng: Rng) -> F64 {
+  low = (gap.from * F64(quota.size) - F64(quota.taken)).clamp(0.0, 1.0)
+  high = (gap.to * F64(quota.size) - F64(quota.taken) + 1.0).clamp(0.0, 1.0)
+  low + (high - low) * rng.float()
 }

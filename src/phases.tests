@@ -3,17 +3,25 @@ import ./schedule
 
 const runs = 4_000
 
+fn redrawn_turns(sizes: [Int], redraws: [Int], edit rng: Rng) -> List<Size> {
+  var turns = List<Size>()
+  for start in [0] + redraws {
+    turns.truncate(start)
+    var quotas = sizes.map(size => Quota { size, taken: 0 })
+    for turn in turns { quotas[turn].taken += 1 }
+    turns += schedule.turns(quotas, start, draw(quotas, turns.first(), edit rng))
+  }
+
+  turns
+}
+
 // Returns how far a category's mean count gets from its share, at the worst cutoff. Each run draws
-// new phases after `redraw_at` turns, as a revision does.
-fn worst_bias(sizes: [Int], redraw_at: Size) -> F64 {
+// new phases at each of the cutoffs in `redraws`, as a revision does.
+fn worst_bias(sizes: [Int], redraws: [Int] = []) -> F64 {
   total = sizes.sum()
   var rng = random.new(1), hits = sizes.map(_ => List.filled(total, 0))
   for _ in 0..runs {
-    var quotas = sizes.map(size => Quota { size, taken: 0 })
-    var turns = schedule.turns(quotas, 0, draw(quotas, 0, edit rng))
-    turns.truncate(redraw_at)
-    for turn in turns { quotas[turn].taken += 1 }
-    turns += schedule.turns(quotas, redraw_at, draw(quotas, redraw_at, edit rng))
+    turns = redrawn_turns(sizes, redraws, edit rng)
     for at, turn in turns { hits[turn][at] += 1 }
   }
 
@@ -29,16 +37,50 @@ fn worst_bias(sizes: [Int], redraw_at: Size) -> F64 {
 }
 
 // The standard error of a mean is at most 0.008 here, so this allows for noise alone.
-test "neither of two categories is favored" { expect worst_bias([each(2, 9), 1], 0) < 0.025 }
+test "neither of two categories is favored" { expect worst_bias([each(2, 9), 1]) < 0.025 }
 
 test "categories of the same size aren't favored by where they're listed" {
-  expect worst_bias([2, 2, 2, 2], 0) < 0.025
+  expect worst_bias([2, 2, 2, 2]) < 0.025
 }
 
 // By nearest deadline, the last category here would be over 0.8 short.
-test "small categories aren't held back" { expect worst_bias([10, 5, 2, 1, 1, 1], 0) < 0.1 }
+test "small categories aren't held back" { expect worst_bias([10, 5, 2, 1, 1, 1]) < 0.1 }
 
-// The worst here is 0.12, on the first turn after the redraw, which leans to the largest category.
+// The worst here is 0.11.
 test "a redraw doesn't rush the small categories" {
-  expect worst_bias([10, 5, 2, 1, 1, 1], 10) < 0.15
+  expect worst_bias([10, 5, 2, 1, 1, 1], [10]) < 0.15
+}
+
+// Returns the bias when the phases are drawn again after every `step` turns.
+fn bias_with_redraws(sizes: [Int], step: Int) -> F64 {
+  worst_bias(sizes, List.filled_by((sizes.sum() - 1) / step, at => (at + 1) * step))
+}
+
+const unbiased: List<List<Int>> = [[2, 1], [1, 9], [7, 3], [2, 2, 2, 2], [4, 4, 1, 4]]
+
+// This compares a few hundred means, so it allows four standard errors.
+test "where a fresh schedule has no bias, any number of redraws adds none" {
+  set_time_limit(120s)
+  expect bias_with_redraws(each(unbiased), each(1, 2)) < 0.032
+}
+
+test "where it has some, redraws don't pile it up" {
+  set_time_limit(120s)
+  expect bias_with_redraws([10, 5, 2, 1, 1, 1], each(1, 3)) < 0.12
+}
+
+// The lone records can't both be in the first half. If both want to be, one has to wait, so each is
+// about 0.12 short at halfway. README.md warns of this.
+test "lone records beside one large category lean no further than we say" {
+  set_time_limit(120s)
+  expect worst_bias([98, 1, 1]) < 0.27
+}
+
+type Few = Int where 1 <= it <= 12
+
+test "phases are from 0 to 1, after any turns" (categories: List<(Few, u8)>, seed: Int) {
+  quotas = categories.map(((size, taken)) => Quota { size, taken: Int(taken) % (size + 1) })
+  var rng = random.new(seed)
+  phases = draw(quotas, quotas.find_where(quota => quota.taken > 0), edit rng)
+  expect phases.all(phase => 0.0 <= phase <= 1.0)
 }

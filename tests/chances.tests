@@ -1,0 +1,78 @@
+// No record is held back by where it's listed or by its category's size, despite revisions.
+import random { Rng }
+import /src/samples { batch, members }
+import /stopanywhere { Order, Record }
+
+// What each revision does.
+type Change = nothing | replace_one | add_to_large
+
+fn revise(edit order: Order, change: Change, edit rng: Rng) {
+  match change {
+    :nothing => order.revise(edit rng)
+    :replace_one => {
+      gone = rng.choice(order.remainder()) else return
+      order.revise(edit rng, add: [Record { ..gone, id: "{gone.id}+" }], withdraw: [gone.id])
+    }
+    :add_to_large => {
+      order.revise(edit rng, add: [Record { id: "{order.records.size}", categories: ["Large"] }])
+    }
+  }
+}
+
+// Revises after each record that's handed out. Returns how many came before the category's first
+// one, or `limit` if there were more than that.
+fn wait_for(category: [Text], records: [Record], change: Change, limit: Size, seed: Int) -> Int {
+  var rng = random.new(seed)
+  var order = Order.new(records, edit rng)
+  for waited in 0..limit {
+    if members(order.hand_out(1), category) == 1 { return waited }
+    revise(edit order, change, edit rng)
+  }
+
+  limit
+}
+
+// Allows three standard deviations.
+fn expect_fair_chance(waits: [Int], cutoff: Int, chance: F64) {
+  found = F64(waits.count(waited => waited < cutoff)) / F64(waits.size)
+  expect (found - chance).abs() < 3.0 * (chance * (1.0 - chance) / F64(waits.size)).sqrt()
+}
+
+// These chances were once 14.5% and 36%.
+test "one record beside 99 keeps its chance through a revision after every record" {
+  set_time_limit(120s)
+  records = batch("Large", 99) + batch("Lone", 1)
+  waits = List.filled_by(600, seed => wait_for(["Lone"], records, :nothing, 50, seed))
+  expect_fair_chance(waits, 25, 0.25)
+  expect_fair_chance(waits, 50, 0.5)
+}
+
+test "a lone office keeps its chance too, and while records come and go" {
+  set_time_limit(120s)
+  change = each(Change.nothing, :replace_one)
+  records = batch("N/Lone", 1) + batch("N/Leeds", 11) + batch("S/Bath", 12)
+  waits = List.filled_by(1_500, seed => wait_for(["N", "Lone"], records, change, 18, seed))
+  for cutoff in [6, 12, 18] { expect_fair_chance(waits, cutoff, F64(cutoff) / 24.0) }
+}
+
+test "a lone record has the same chance as any that's waiting, while its sibling grows" {
+  set_time_limit(120s)
+  records = batch("Large", 19) + batch("Lone", 1)
+  waits = List.filled_by(1_500, seed => wait_for(["Lone"], records, :add_to_large, 10, seed))
+
+  // There are always 20 waiting.
+  expect_fair_chance(waits, 10, 1.0 - 0.95.powi(10))
+}
+
+// Each count should be 500, with a standard deviation of 19.
+test "a revision shuffles the added records in with those that were waiting" {
+  records = batch("North", 5)
+  var seen = Map<(Text, Int), Int>()
+  for seed in 0..2_000 {
+    var rng = random.new(seed), order = Order.restore(records[..1], records[1..3])
+    order.revise(edit rng, add: records[3..])
+    for at, record in order.remainder() { seen.increment((record.id, at)) }
+  }
+
+  expect seen.size == 16 and seen.all((_, count) => 430 < count < 570)
+}
