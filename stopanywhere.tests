@@ -15,6 +15,16 @@ test "each record is handed out once, in proportion" (places: List<Place>, seed:
   expect order.handed_out() == reviewed and order.remainder().is_empty()
 }
 
+// A child with one record is within one of its share anywhere, so it can't keep the others in line.
+test "records that stop at a parent share one quota, at every depth and cutoff" {
+  var records = records_at(List.filled(9, Place.top)) + batch("N", 6) + batch("N/Leeds", 4)
+  for name in ["a", "b", "c", "d"] {
+    records += batch(name, 1) + batch("N/{name}", 1) + batch("N/Leeds/{name}", 1)
+  }
+
+  expect is_proportionate(fresh(records, each(0..50)).records)
+}
+
 // An auditor may repeat an order with a later version of this package.
 test "a seed gives the fresh order that it always has" {
   order = fresh(batch("N/a", 3) + batch("N/b", 2) + batch("N", 1) + batch("S", 3) + batch("W", 1))

@@ -41,15 +41,33 @@ pub fn categories_of(records: [Record]) -> Set<List<Text>> {
   found
 }
 
-// Each category's count in any prefix is less than one away from its share of its parent's count.
+// The records that share a quota: a parent's child, or with no name, those that stop at the parent.
+pub data Group { parent: List<Text>, name: Text? }
+
+pub fn Group.members(self, records: [Record]) -> Int {
+  name = @name else return records.count(record => record.categories == @parent)
+  members(records, @parent + [name])
+}
+
+pub fn groups_of(records: [Record]) -> List<Group> {
+  var found = Set<Group>()
+  for record in records {
+    for depth in 0..=record.categories.size {
+      found.add(Group { parent: record.categories[..depth], name: record.categories.get(depth) })
+    }
+  }
+
+  found.keys()
+}
+
+// Each group's count in any prefix is less than one away from its share of its parent's count.
 pub fn is_proportionate(order: [Record]) -> Bool {
-  for category in categories_of(order) {
-    parent = category[..category.size - 1]
-    (size, parent_size) = (members(order, category), members(order, parent))
+  for group in groups_of(order) {
+    (size, parent_size) = (group.members(order), members(order, group.parent))
     var count = 0, parent_count = 0
     for at in 0..order.size {
-      count += members(order[at..at + 1], category)
-      parent_count += members(order[at..at + 1], parent)
+      count += group.members(order[at..at + 1])
+      parent_count += members(order[at..at + 1], group.parent)
       if (count * parent_size - parent_count * size).abs() >= parent_size { return false }
     }
   }
@@ -61,4 +79,10 @@ test "the check refuses an order that's a whole record out, at either level" {
   expect is_proportionate(batch("a", 1) + batch("b", 2))
   expect not is_proportionate(batch("a", 2) + batch("b", 2))
   expect not is_proportionate(batch("a/x", 2) + batch("a/y", 2))
+}
+
+test "the check refuses an order in which only the records that stop at a parent are out" {
+  expect not is_proportionate(batch("a", 2) + batch("a/x", 1) + batch("a/y", 1))
+  expect not is_proportionate(records_at([:one(:a), :one(:b), :top, :top]))
+  expect is_proportionate(records_at([:one(:a), :top, :one(:b), :top]))
 }
