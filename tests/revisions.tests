@@ -1,0 +1,116 @@
+// What holds of a revised remainder, and what doesn't, through the public calls alone.
+import random
+import /src/samples { Group, Place, batch, groups_of, ids, is_proportionate, members, records_at }
+import /stopanywhere { Order, Record }
+
+// Returns the group's share at a cutoff, rounded down and rounded up.
+fn share_of(group: Group, order: [Record], cutoff: Int) -> (Int, Int) {
+  scaled = members(order[..cutoff], group.parent) * group.members(order)
+  parent_size = members(order, group.parent)
+  (scaled / parent_size, scaled.ceil_div(parent_size))
+}
+
+// Checks one parent's groups at one cutoff, for an order that has just been revised.
+fn expect_catching_up(order: Order, siblings: [Group], cutoff: Int) {
+  var owed = 0, short = 0
+  for group in siblings {
+    (least, most) = share_of(group, order.records, cutoff)
+    (before, count) = (group.members(order.handed_out()), group.members(order.records[..cutoff]))
+    expect count <= max(before, most)
+    owed += max(0, least - before)
+    short += max(0, least - count)
+  }
+
+  // Each of the parent's turns can make up for one record at most, so no order could do better.
+  turns = members(order.records[order.handed_out_count..cutoff], siblings[0].parent)
+  expect short == max(0, owed - turns)
+}
+
+fn expect_well_revised(order: Order) {
+  for _, siblings in groups_of(order.records).group_by(group => group.parent) {
+    for cutoff in order.handed_out_count..=order.records.size {
+      expect_catching_up(order, siblings, cutoff)
+    }
+  }
+}
+
+fn unbalanced_cutoffs(order: Order) -> List<Int> {
+  var found = List<Int>()
+  for cutoff in order.handed_out_count..=order.records.size {
+    if not order.balance_at(cutoff).all(row => row.is_within_one()) { found.push(cutoff) }
+  }
+
+  found
+}
+
+data Revision { after: u8, add: List<Place>, withdraw: List<u8> }
+type Revisions = List<Revision> where it.size <= 4
+
+test "every level catches up as fast as it can, after each of a run of revisions" (
+  places: List<Place>,
+  revisions: Revisions,
+  seed: Int,
+) {
+  var rng = random.new(seed)
+  var order = Order.new(records_at(places), edit rng)
+  for number, revision in revisions {
+    _ = order.hand_out(revision.after % 16)
+    withdraw = revision.withdraw.filter_map(pick => ids(order.remainder()).get(pick % 32))
+    order.revise(edit rng, records_at(revision.add, "step{number}-"), withdraw)
+    expect_well_revised(order)
+  }
+}
+
+test "so does a restored order, however lopsided it was" (
+  done: List<Place>,
+  waiting: List<Place>,
+  seed: Int,
+) {
+  var rng = random.new(seed), order = Order.restore(records_at(done, "done"), records_at(waiting))
+  order.revise(edit rng)
+  expect_well_revised(order)
+}
+
+test "a region, an office and the records with no office all catch up at once" {
+  var rng = random.new(each(0..10))
+  var order = Order.new(batch("N/Leeds", 20) + batch("N/York", 7) + batch("S/Bath", 13), edit rng)
+  _ = order.hand_out(20)
+  order.revise(edit rng, add: batch("W", 11) + batch("N", 9) + batch("S/Dover", 8))
+  expect_well_revised(order)
+}
+
+test "revisions that change nothing keep the balance" (
+  places: List<Place>,
+  counts: List<u8>,
+  seed: Int,
+) {
+  var rng = random.new(seed)
+  var order = Order.new(records_at(places), edit rng)
+  for count in counts {
+    _ = order.hand_out(count % 4)
+    order.revise(edit rng)
+    expect is_proportionate(order.records)
+  }
+}
+
+// At cutoff 3 the new shares are 12/11 and 15/11, and only one of them can have had a record.
+test "the balance can go again after it has held" {
+  var rng = random.new(each(0..20))
+  parent = each("", "North/")
+  var order = Order.new(batch("{parent}a", 1) + batch("{parent}b", 1), edit rng)
+  _ = order.hand_out(2)
+  order.revise(edit rng, add: batch("{parent}c", 4) + batch("{parent}d", 5))
+  expect unbalanced_cutoffs(order) == [3]
+  expect_well_revised(order)
+}
+
+// North stays ahead to the end, so South stays short, and Lone is never a whole record short. This
+// is an open question in NOTES.md.
+test "catching up comes before a lone record's chance" {
+  var rng = random.new(each(0..20))
+  (north, south) = (batch("North", 20), batch("South", 20))
+  var order = Order.restore(north[..10] + south[..10], north[10..] + south[10..] + batch("Lone", 1))
+  order.revise(edit rng, withdraw: ids(north[10..]))
+  expect members(order.remainder()[..6], ["South"]) == 6
+  expect_well_revised(order)
+}
