@@ -38,3 +38,13 @@ pub spec fn Quota.owed(self, cutoff: Int, total: Int) -> Int {
 pub spec fn is_near_share(count: Int, size: Int, cutoff: Int, total: Int) -> Bool {
   -total < count * total - cutoff * size < total
 }
+
+// Whether `count` is a whole record or more below that share.
+pub spec fn is_short(count: Int, size: Int, cutoff: Int, total: Int) -> Bool {
+  (count + 1) * total <= cutoff * size
+}
+
+// Whether `count` is no more than that share, rounded down if a sibling is short and otherwise up.
+pub spec fn fits_share(count: Int, size: Int, cutoff: Int, total: Int, is_any_short: Bool) -> Bool {
+  if is_any_short { count * total <= cutoff * size } else { (count - 1) * total < cutoff * size }
+}

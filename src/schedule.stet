@@ -4,7 +4,7 @@
 // always such a category, and any of them keeps the balance, so the choice is left to chance.
 part proofs/schedule
 
-import ./quota { Quota, is_near_share }
+import ./quota { Quota, fits_share, is_near_share, is_short }
 import ./slack { Slack }
 
 // Returns the index of the quota that gets each remaining turn, for a parent that has taken `start`
@@ -24,13 +24,23 @@ pub fn turns(quotas: [Quota], start: Size, phases: [F64]) -> List<Size> {
   // In a fresh schedule, each is less than one turn away from its share at every cutoff.
   claim if start == 0 { is_fair(result, quotas, result.size) }
 
+  // From any start, no turn puts a category a whole record ahead, or is wasted while one is short.
+  claim every length in 0..result.size + 1 {
+    wastes_no_turn(result[..length], quotas, start + length, start + result.size)
+  }
+
   total: Size = start + quotas.sum(quota => quota.left())
   var scheduler = Scheduler.new(quotas, start, total), chosen = List<Size>()
   for now in start..total {
     invariant scheduler.slack.now == now and scheduler.total == total and chosen.size == now - start
     invariant is_after(scheduler.quotas, quotas, chosen)
     invariant if start == 0 { scheduler.is_on_track() and is_fair(chosen, quotas, total) }
+    invariant scheduler.has_spent_well(quotas)
+    invariant every length in 0..chosen.size + 1 {
+      wastes_no_turn(chosen[..length], quotas, start + length, total)
+    }
 
+    spec before = scheduler
     index = scheduler.choose(phases)
     scheduler.give_turn(index)
     chosen.push(index)
@@ -38,6 +48,9 @@ pub fn turns(quotas: [Quota], start: Size, phases: [F64]) -> List<Size> {
     prove if start == 0 { is_fair(chosen, quotas, total) } by {
       stays_fair(scheduler, quotas, chosen)
     }
+
+    proof spends_well(before, scheduler, quotas, index)
+    proof nothing_is_wasted(scheduler, quotas, chosen)
   }
 
   chosen
@@ -95,6 +108,7 @@ fn Scheduler.give_turn(edit self, index: Size) {
   claim @total == old @total and @slack.now == old @slack.now + 1
   claim is_after(@quotas, old @quotas, [index])
   claim if (old self).is_on_track() { @is_on_track() }
+  claim @is_no_worse_than(old self)
 
   edit quota = @quotas[index]
   quota.taken += 1
@@ -171,5 +185,20 @@ pub spec fn is_fair(chosen: [Size], quotas: [Quota], total: Int) -> Bool {
     every index, quota in quotas {
       is_near_share(turns_of(chosen[..cutoff], index), quota.size, cutoff, total)
     }
+  }
+}
+
+// Whether each category that `chosen` gives a turn to still fits its share at this cutoff.
+pub spec fn wastes_no_turn(chosen: [Size], quotas: [Quota], cutoff: Int, total: Int) -> Bool {
+  is_any_short = leaves_short(chosen, quotas, cutoff, total)
+  every index, quota in quotas {
+    turns_of(chosen, index) == 0
+      or fits_share(quota.taken + turns_of(chosen, index), quota.size, cutoff, total, is_any_short)
+  }
+}
+
+pub spec fn leaves_short(chosen: [Size], quotas: [Quota], cutoff: Int, total: Int) -> Bool {
+  any index in 0..quotas.size {
+    is_short(quotas[index].taken + turns_of(chosen, index), quotas[index].size, cutoff, total)
   }
 }

@@ -1,4 +1,5 @@
-// Why some category can always take the next turn, and why a fresh schedule stays in balance.
+// Why some category can always take the next turn, why a fresh schedule stays in balance, and why
+// any other catches up.
 part of schedule
 
 spec fn all_owed(quotas: [Quota], cutoff: Int, total: Int) -> Int {
@@ -86,4 +87,45 @@ proof fn stays_fair(scheduler: Scheduler, quotas: [Quota], chosen: [Size]) {
 
   (now, total) = (chosen.size, scheduler.total)
   prove all_owed(scheduler.quotas, now, total) <= 0
+}
+
+// Each category that has had a turn since `quotas` is less than a whole record ahead, and needed
+// all its turns by every cutoff that has too few.
+spec fn Scheduler.has_spent_well(self, quotas: [Quota]) -> Bool {
+  @quotas.size == quotas.size and every index, quota in @quotas {
+    quota.taken == quotas[index].taken or @needed_its_turns(quota)
+  }
+}
+
+spec fn Scheduler.needed_its_turns(self, quota: Quota) -> Bool {
+  (quota.taken - 1) * @total < @slack.now * quota.size
+    and every cutoff in @slack.now..@slack.spare.size {
+      @slack.spare[cutoff] >= 0 or quota.taken * @total <= cutoff * quota.size
+    }
+}
+
+// Every cutoff that had enough turns still has.
+spec fn Scheduler.is_no_worse_than(self, before: Scheduler) -> Bool {
+  @slack.spare.size == before.slack.spare.size and every cutoff in @slack.now..@slack.spare.size {
+    before.slack.spare[cutoff] < 0 or @slack.spare[cutoff] >= 0
+  }
+}
+
+// A turn is due by the first tight cutoff, and so by every one that has too few turns.
+proof fn spends_well(before: Scheduler, after: Scheduler, quotas: [Quota], index: Size) {
+  require before.has_spent_well(quotas), after.is_no_worse_than(before)
+  require index < before.quotas.size, before.may_take_turn(before.quotas[index])
+  require after.total == before.total, after.slack.now == before.slack.now + 1
+  require is_after(after.quotas, before.quotas, [index])
+  claim after.has_spent_well(quotas)
+}
+
+// A category is only short if this cutoff has too few turns.
+proof fn nothing_is_wasted(scheduler: Scheduler, quotas: [Quota], chosen: [Size]) {
+  require scheduler.has_spent_well(quotas), is_after(scheduler.quotas, quotas, chosen)
+  claim wastes_no_turn(chosen, quotas, scheduler.slack.now, scheduler.total)
+
+  (now, total) = (scheduler.slack.now, scheduler.total)
+  prove if leaves_short(chosen, quotas, now, total) { all_owed(scheduler.quotas, now, total) > 0 }
+  prove if leaves_short(chosen, quotas, now, total) { scheduler.slack.spare[now] < 0 }
 }
