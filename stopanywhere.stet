@@ -10,6 +10,7 @@ pub module
 import random { Rng }
 import ./src/balance
 import ./src/nesting
+import ./src/proportion { catches_up, inside }
 import ./src/record as record_types { keeps_share }
 
 pub type Record = record_types.Record
@@ -121,6 +122,14 @@ pub fn Order.revise(edit self, edit rng: Rng, add: [Record] = [], withdraw: [Tex
 
   // The remainder has just the records that were asked for, or else nothing has changed.
   claim if succeeds { is_permutation(@remainder(), wanted) } else { identical(self, old self) }
+
+  // Inside every parent, the remainder never puts a category a whole record above its share. At a
+  // cutoff where one is a whole record short, it has put no sibling above its share at all.
+  claim if succeeds {
+    every parent: List<Text> {
+      catches_up(inside(@handed_out(), parent), inside(@remainder(), parent), parent.size)
+    }
+  }
 
   waiting = @remainder_without(withdraw) + add
   check_ids(@handed_out() + waiting)

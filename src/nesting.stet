@@ -1,12 +1,13 @@
 // Puts records in order at every level. Each category's records are put in order first, and the
 // schedule then says which category each of the parent's turns draws from.
-part proofs/nesting
+part proofs/nesting, proofs/levels
 
 import random { Rng }
 import ./phases
+import ./proportion { catches_up, count_named, has_short_group, inside, wastes_no_record }
 import ./quota { Quota, is_near_share }
 import ./record { Record, count_in, keeps_share, parent_of }
-import ./schedule { is_fair, turns_of }
+import ./schedule { is_fair, leaves_short, turns_of, wastes_no_turn }
 
 // One parent's records, by the name of their child. Those that stop at the parent have none.
 type Groups = Map<Text?, List<Record>>
@@ -18,6 +19,10 @@ pub fn arrange(done: [Record], waiting: [Record], edit rng: Rng) -> List<Record>
     if done.is_empty() and category.size > 0 { keeps_share(result, category) }
   }
 
+  claim every parent: List<Text> {
+    catches_up(inside(done, parent), inside(result, parent), parent.size)
+  }
+
   arrange_below(done, waiting, 0, edit rng)
 }
 
@@ -25,6 +30,7 @@ pub fn arrange(done: [Record], waiting: [Record], edit rng: Rng) -> List<Record>
 fn arrange_below(done: [Record], waiting: [Record], depth: Size, edit rng: Rng) -> List<Record> {
   claim is_permutation(result, waiting)
   claim if done.is_empty() { keeps_shares_below(result, depth) }
+  claim is_ordered_below(done, result, depth)
 
   done_groups = done.group_by(record => record.name_at(depth))
   groups = waiting.group_by(record => record.name_at(depth))
@@ -39,8 +45,20 @@ fn arrange_below(done: [Record], waiting: [Record], depth: Size, edit rng: Rng) 
       }
     }
 
+    invariant every index in 0..at {
+      quotas[index].taken == count_named(done, names[index], depth)
+        and quotas[index].size == quotas[index].taken + queues[index].size
+    }
+
+    invariant every index in 0..at {
+      names[index] is none
+        or is_ordered_below(named(done, names[index], depth), queues[index], depth + 1)
+    }
+
     group = groups[name]
     group_done = done_groups.get(name) else []
+    prove identical(group_done[..], named(done, name, depth))
+    prove group_done.size == count_named(done, name, depth)
     quotas.push(Quota { size: group_done.size + group.size, taken: group_done.size })
 
     // Records that have no deeper category share one quota.
@@ -61,6 +79,8 @@ fn arrange_below(done: [Record], waiting: [Record], depth: Size, edit rng: Rng) 
   prove if done.is_empty() { keeps_shares_below(order, depth) } by {
     merge_keeps_shares(order, queues, turns, quotas, names, depth)
   }
+
+  proof merge_is_ordered(done, order, queues, turns, quotas, names, depth)
 
   order
 }
