@@ -11,7 +11,7 @@ import random { Rng }
 import ./src/balance
 import ./src/nesting
 import ./src/proportion { catches_up, inside }
-import ./src/record as record_types { keeps_share }
+import ./src/record as record_types { keeps_own_share, keeps_share }
 
 pub type Record = record_types.Record
 pub type Balance = balance.Balance
@@ -54,6 +54,11 @@ pub fn Order.new(records: [Record], edit rng: Rng) -> Order fails Problem {
   // In any prefix, each category is less than one record away from its share of its parent's count.
   claim if succeeds {
     every category: List<Text> { category.is_empty() or keeps_share(result.records, category) }
+  }
+
+  // So are the records that stop at a parent, taken together.
+  claim if succeeds {
+    every parent: List<Text> { keeps_own_share(result.records, parent) }
   }
 
   check_ids(records)

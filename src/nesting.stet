@@ -1,12 +1,14 @@
 // Puts records in order at every level. Each category's records are put in order first, and the
 // schedule then says which category each of the parent's turns draws from.
-part proofs/nesting, proofs/levels
+part proofs/nesting, proofs/levels, proofs/shares
 
 import random { Rng }
 import ./phases
-import ./proportion { catches_up, count_named, has_short_group, inside, wastes_no_record }
+import ./proportion {
+  catches_up, count_named, has_short_group, inside, is_balanced, stays_balanced, wastes_no_record,
+}
 import ./quota { Quota, is_near_share }
-import ./record { Record, count_in, keeps_share, parent_of }
+import ./record { Record, count_in, count_stopping_at, keeps_own_share, keeps_share, parent_of }
 import ./schedule { is_fair, leaves_short, turns_of, wastes_no_turn }
 
 // One parent's records, by the name of their child. Those that stop at the parent have none.
@@ -20,16 +22,21 @@ pub fn arrange(done: [Record], waiting: [Record], edit rng: Rng) -> List<Record>
   }
 
   claim every parent: List<Text> {
+    if done.is_empty() { keeps_own_share(result, parent) }
+  }
+
+  claim every parent: List<Text> {
     catches_up(inside(done, parent), inside(result, parent), parent.size)
   }
 
-  arrange_below(done, waiting, 0, edit rng)
+  order = arrange_below(done, waiting, 0, edit rng)
+  proof fresh_order_keeps_shares(done, order)
+  order
 }
 
 // Does the same for the records of one category, whose children are named at `depth`.
 fn arrange_below(done: [Record], waiting: [Record], depth: Size, edit rng: Rng) -> List<Record> {
   claim is_permutation(result, waiting)
-  claim if done.is_empty() { keeps_shares_below(result, depth) }
   claim is_ordered_below(done, result, depth)
 
   done_groups = done.group_by(record => record.name_at(depth))
@@ -38,13 +45,6 @@ fn arrange_below(done: [Record], waiting: [Record], depth: Size, edit rng: Rng) 
   var queues = List<List<Record>>(), quotas = List<Quota>()
   names = groups.keys()
   for at, name in names {
-    invariant if done.is_empty() {
-      every index in 0..at {
-        quotas[index].taken == 0
-          and (names[index] is none or keeps_shares_below(queues[index], depth + 1))
-      }
-    }
-
     invariant every index in 0..at {
       quotas[index].taken == count_named(done, names[index], depth)
         and quotas[index].size == quotas[index].taken + queues[index].size
@@ -76,10 +76,6 @@ fn arrange_below(done: [Record], waiting: [Record], depth: Size, edit rng: Rng) 
   order = interleave(queues, turns)
 
   proof merge_keeps_records(order, queues, turns, waiting, names, depth)
-  prove if done.is_empty() { keeps_shares_below(order, depth) } by {
-    merge_keeps_shares(order, queues, turns, quotas, names, depth)
-  }
-
   proof merge_is_ordered(done, order, queues, turns, quotas, names, depth)
 
   order

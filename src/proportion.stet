@@ -15,6 +15,23 @@ pub spec fn count_named(records: [Record], name: Text?, depth: Size) -> Int {
   records.count(record => record.name_at(depth) == name)
 }
 
+// Whether each group's count in the sample is less than one record away from its share.
+pub spec fn is_balanced(sample: [Record], all: [Record], depth: Size) -> Bool {
+  every name: Text? {
+    count_named(all, name, depth) == 0
+      or is_near_share(
+        count_named(sample, name, depth),
+        count_named(all, name, depth),
+        sample.size,
+        all.size,
+      )
+  }
+}
+
+pub spec fn stays_balanced(order: [Record], depth: Size) -> Bool {
+  every cutoff in 0..order.size + 1 { is_balanced(order[..cutoff], order, depth) }
+}
+
 // Whether some group in the sample is a whole record or more below its share.
 pub spec fn has_short_group(sample: [Record], all: [Record], depth: Size) -> Bool {
   any name: Text? {

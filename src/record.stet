@@ -29,3 +29,19 @@ pub spec fn keeps_share(order: [Record], category: [Text]) -> Bool {
     )
   }
 }
+
+pub spec fn count_stopping_at(records: [Record], parent: [Text]) -> Int {
+  records.count(record => record.categories == parent)
+}
+
+// The same for the records that stop at this parent, which share one quota beside its children.
+pub spec fn keeps_own_share(order: [Record], parent: [Text]) -> Bool {
+  count_stopping_at(order, parent) == 0 or every cutoff in 0..order.size + 1 {
+    is_near_share(
+      count_stopping_at(order[..cutoff], parent),
+      count_stopping_at(order, parent),
+      count_in(order[..cutoff], parent),
+      count_in(order, parent),
+    )
+  }
+}

@@ -4,7 +4,7 @@ part of nesting
 // What the schedule makes true of one parent's records.
 spec fn is_ordered(done: [Record], rest: [Record], depth: Size) -> Bool {
   opaque
-  catches_up(done, rest, depth)
+  catches_up(done, rest, depth) and (done.size > 0 or stays_balanced(rest, depth))
 }
 
 spec fn are_all_in(records: [Record], category: [Text]) -> Bool {
@@ -40,6 +40,7 @@ spec fn is_scheduled(
       quota.taken == count_named(done, names[index], depth)
         and quota.size == quota.taken + queues[index].size
     })
+    and (done.size > 0 or is_fair(turns, quotas, turns.size))
     and every length in 0..turns.size + 1 {
       wastes_no_turn(turns[..length], quotas, done.size + length, done.size + turns.size)
     }
@@ -138,6 +139,13 @@ proof fn parent_is_ordered(
     count_follows_turns(order, queues, turns, names, depth, order.size)
     count_follows_turns(order, queues, turns, names, depth, length)
     turns_become_records(done, order[..length], all, turns[..length], quotas, names, depth)
+  }
+
+  if done.is_empty() {
+    prove every cutoff in 0..order.size + 1 { is_balanced(order[..cutoff], order, depth) } by {
+      count_follows_turns(order, queues, turns, names, depth, order.size)
+      count_follows_turns(order, queues, turns, names, depth, cutoff)
+    }
   }
 }
 

@@ -1,17 +1,8 @@
-// Why merging the children's orders loses no record, and keeps the balance at every level.
+// Why merging the children's orders loses no record, and which queue holds each category.
 part of nesting
 
 spec fn named(records: [Record], name: Text?, depth: Size) -> [Record] {
   records.filter(record => record.name_at(depth) == name)
-}
-
-// Whether every category keeps its share, inside the one at `depth` that holds all these records.
-spec fn keeps_shares_below(order: [Record], depth: Int) -> Bool {
-  every category: List<Text> {
-    if 0 <= depth < category.size and every record in order { record.is_in(category[..depth]) } {
-      keeps_share(order, category)
-    }
-  }
 }
 
 // Whether each queue has a different name, and only records of that name.
@@ -106,44 +97,6 @@ proof fn merge_keeps_records(
   }
 }
 
-// The schedule balances the children, and each child's own order balances what's inside it.
-proof fn merge_keeps_shares(
-  order: [Record],
-  queues: [List<Record>],
-  turns: [Size],
-  quotas: [Quota],
-  names: [Text?],
-  depth: Size,
-) {
-  require is_merge(order, queues, turns), is_sorted_out(queues, names, depth)
-  require is_fair(turns, quotas, turns.size), quotas.size == queues.size
-  require every index, queue in queues { quotas[index].size == queue.size }
-  require every index, queue in queues {
-    names[index] is none or keeps_shares_below(queue, depth + 1)
-  }
-
-  claim keeps_shares_below(order, depth)
-
-  prove every category: List<Text> {
-    if depth < category.size and every record in order { record.is_in(category[..depth]) } {
-      keeps_share(order, category)
-    }
-  } by {
-    if order.find_where(record => record.is_in(category)) is some(at) {
-      index = turns[at]
-      prove is_holder(order, queues, turns, index, category, depth) by {
-        finds_holder(order, queues, turns, names, index, category, depth)
-      }
-
-      if category.size == depth + 1 {
-        child_keeps_share(order, queues, turns, quotas, index, category, depth)
-      } else {
-        descendant_keeps_share(order, queues, turns, index, category, depth)
-      }
-    }
-  }
-}
-
 // Whether this queue has just the records of the child that leads to the category.
 spec fn is_holder(
   order: [Record],
@@ -187,65 +140,4 @@ proof fn finds_holder(
     order.size,
     record => record.name_at(depth) == name and not record.is_in(parent),
   )
-}
-
-// A child's count is its number of turns, and its parent's count is the cutoff.
-proof fn child_keeps_share(
-  order: [Record],
-  queues: [List<Record>],
-  turns: [Size],
-  quotas: [Quota],
-  index: Int,
-  category: [Text],
-  depth: Size,
-) {
-  require is_holder(order, queues, turns, index, category, depth), category.size == depth + 1
-  require is_fair(turns, quotas, turns.size),
-    index < quotas.size,
-    quotas[index].size == queues[index].size
-  require every record in order { record.is_in(category[..depth]) }
-  claim keeps_share(order, category)
-
-  prove every cutoff in 0..order.size + 1 {
-    count_in(order[..cutoff], category) == turns_of(turns[..cutoff], index)
-  }
-
-  prove every cutoff in 0..order.size + 1 {
-    count_in(order[..cutoff], parent_of(category)) == cutoff
-  }
-
-  prove count_in(order[..order.size], category) == quotas[index].size
-}
-
-// A deeper category and its parent are both in one queue, and the merge keeps that queue's order.
-proof fn descendant_keeps_share(
-  order: [Record],
-  queues: [List<Record>],
-  turns: [Size],
-  index: Int,
-  category: [Text],
-  depth: Size,
-) {
-  require is_holder(order, queues, turns, index, category, depth), category.size > depth + 1
-  require keeps_share(queues[index], category)
-  claim keeps_share(order, category)
-
-  (queue, parent) = (queues[index], parent_of(category))
-
-  merge_follows_queue(order, queues, turns, index, order.size, record => record.is_in(category))
-  merge_follows_queue(order, queues, turns, index, order.size, record => record.is_in(parent))
-  (size, parent_size) = (count_in(order, category), count_in(order, parent))
-  prove size == count_in(queue, category) and parent_size == count_in(queue, parent)
-  prove every cutoff in 0..order.size + 1 {
-    size == 0
-      or is_near_share(
-        count_in(order[..cutoff], category),
-        size,
-        count_in(order[..cutoff], parent),
-        parent_size,
-      )
-  } by {
-    merge_follows_queue(order, queues, turns, index, cutoff, record => record.is_in(category))
-    merge_follows_queue(order, queues, turns, index, cutoff, record => record.is_in(parent))
-  }
 }

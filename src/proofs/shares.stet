@@ -1,0 +1,94 @@
+// Why balance among each parent's own records is balance at every cutoff of the whole order.
+part of nesting
+
+proof fn fresh_order_keeps_shares(done: [Record], order: [Record]) {
+  require is_ordered_below(done, order, 0)
+  claim every category: List<Text> {
+    if done.is_empty() and category.size > 0 { keeps_share(order, category) }
+  } by {
+    parent_stays_balanced(done, order, parent_of(category))
+    child_keeps_share(order, category)
+  }
+
+  claim every parent: List<Text> {
+    if done.is_empty() { keeps_own_share(order, parent) }
+  } by {
+    parent_stays_balanced(done, order, parent)
+    parent_keeps_own_share(order, parent)
+  }
+}
+
+proof fn parent_stays_balanced(done: [Record], order: [Record], parent: List<Text>) {
+  require is_ordered_below(done, order, 0), done.is_empty()
+  claim stays_balanced(inside(order, parent), parent.size)
+
+  prove is_ordered(inside(done, parent), inside(order, parent), parent.size)
+}
+
+// A prefix of the whole order holds a prefix of each parent's records.
+proof fn prefix_is_balanced(order: [Record], parent: [Text], cutoff: Int) {
+  require stays_balanced(inside(order, parent), parent.size), 0 <= cutoff <= order.size
+  claim is_balanced(inside(order[..cutoff], parent), inside(order, parent), parent.size)
+  claim inside(order[..cutoff], parent).size == count_in(order[..cutoff], parent)
+  claim inside(order, parent).size == count_in(order, parent)
+
+  sample = inside(order[..cutoff], parent)
+  filter_join(order[..cutoff], order[cutoff..], record => record.is_in(parent))
+  prove sample.size <= inside(order, parent).size
+  prove identical(sample, inside(order, parent)[..sample.size])
+}
+
+proof fn child_is_group(records: [Record], category: [Text]) {
+  require category.size > 0
+  claim count_in(records, category) == count_named(
+    inside(records, parent_of(category)),
+    category[category.size - 1],
+    category.size - 1,
+  )
+}
+
+proof fn own_records_are_group(records: [Record], parent: [Text]) {
+  claim count_stopping_at(records, parent)
+    == count_named(inside(records, parent), none, parent.size)
+}
+
+proof fn child_keeps_share(order: [Record], category: [Text]) {
+  require category.size > 0, stays_balanced(inside(order, parent_of(category)), category.size - 1)
+  claim keeps_share(order, category)
+
+  parent = parent_of(category)
+  (size, parent_size) = (count_in(order, category), count_in(order, parent))
+  child_is_group(order, category)
+  prove every cutoff in 0..order.size + 1 {
+    size == 0
+      or is_near_share(
+        count_in(order[..cutoff], category),
+        size,
+        count_in(order[..cutoff], parent),
+        parent_size,
+      )
+  } by {
+    prefix_is_balanced(order, parent, cutoff)
+    child_is_group(order[..cutoff], category)
+  }
+}
+
+proof fn parent_keeps_own_share(order: [Record], parent: [Text]) {
+  require stays_balanced(inside(order, parent), parent.size)
+  claim keeps_own_share(order, parent)
+
+  (size, parent_size) = (count_stopping_at(order, parent), count_in(order, parent))
+  own_records_are_group(order, parent)
+  prove every cutoff in 0..order.size + 1 {
+    size == 0
+      or is_near_share(
+        count_stopping_at(order[..cutoff], parent),
+        size,
+        count_in(order[..cutoff], parent),
+        parent_size,
+      )
+  } by {
+    prefix_is_balanced(order, parent, cutoff)
+    own_records_are_group(order[..cutoff], parent)
+  }
+}
