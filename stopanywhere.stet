@@ -10,7 +10,7 @@ pub module
 import random { Rng }
 import ./src/balance
 import ./src/nesting
-import ./src/proportion { catches_up, inside }
+import ./src/proportion { catches_up, inside, is_balanced_throughout, is_balanced_where_possible }
 import ./src/record as record_types { keeps_own_share, keeps_share }
 
 pub type Record = record_types.Record
@@ -60,6 +60,9 @@ pub fn Order.new(records: [Record], edit rng: Rng) -> Order fails Problem {
   claim if succeeds {
     every parent: List<Text> { keeps_own_share(result.records, parent) }
   }
+
+  // This says both of those in the form that `revise` keeps.
+  claim if succeeds { is_balanced_throughout(result.records) }
 
   check_ids(records)
   Order { records: nesting.arrange([], records, edit rng), handed_out_count: 0 }
@@ -134,6 +137,36 @@ pub fn Order.revise(edit self, edit rng: Rng, add: [Record] = [], withdraw: [Tex
     every parent: List<Text> {
       catches_up(inside(@handed_out(), parent), inside(@remainder(), parent), parent.size)
     }
+  }
+
+  // So a parent is only out of balance at a count where no order of the remainder could balance it.
+  claim every parent: List<Text> {
+    if succeeds {
+      is_balanced_where_possible(
+        inside(@handed_out(), parent),
+        inside(@remainder(), parent),
+        parent.size,
+      )
+    }
+  } by {
+    proportion.catching_up_is_best(
+      inside(@handed_out(), parent),
+      inside(@remainder(), parent),
+      parent.size,
+    )
+  }
+
+  // Drawing the same records again never costs an order its balance.
+  claim if succeeds
+      and add.is_empty()
+      and withdraw.is_empty()
+      and is_balanced_throughout(old @records) {
+    is_balanced_throughout(@records)
+  } by {
+    prove identical(wanted, (old self).remainder())
+    prove identical((old self).handed_out() + (old self).remainder(), old @records)
+    prove identical(@handed_out() + @remainder(), @records)
+    proportion.redraw_keeps_balance(@handed_out(), (old self).remainder(), @remainder())
   }
 
   waiting = @remainder_without(withdraw) + add

@@ -5,7 +5,8 @@ part proofs/nesting, proofs/levels, proofs/shares
 import random { Rng }
 import ./phases
 import ./proportion {
-  catches_up, count_named, has_short_group, inside, is_balanced, stays_balanced, wastes_no_record,
+  catches_up, count_named, has_short_group, inside, is_balanced, is_balanced_throughout,
+  stays_balanced, wastes_no_record,
 }
 import ./quota { Quota, is_near_share }
 import ./record { Record, count_in, count_stopping_at, keeps_own_share, keeps_share, parent_of }
@@ -17,6 +18,7 @@ type Groups = Map<Text?, List<Record>>
 // Returns the waiting records, in the order in which they should follow those that are done.
 pub fn arrange(done: [Record], waiting: [Record], edit rng: Rng) -> List<Record> {
   claim is_permutation(result, waiting)
+  claim if done.is_empty() { is_balanced_throughout(result) }
   claim every category: List<Text> {
     if done.is_empty() and category.size > 0 { keeps_share(result, category) }
   }

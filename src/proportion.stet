@@ -3,6 +3,8 @@
 //
 // A parent's records fall into groups by their names at its depth. Each child is a group, and those
 // that stop at the parent are one more, whose name is none.
+part proofs/proportion
+
 import ./quota { fits_share, is_near_share, is_short }
 import ./record { Record }
 
@@ -30,6 +32,10 @@ pub spec fn is_balanced(sample: [Record], all: [Record], depth: Size) -> Bool {
 
 pub spec fn stays_balanced(order: [Record], depth: Size) -> Bool {
   every cutoff in 0..order.size + 1 { is_balanced(order[..cutoff], order, depth) }
+}
+
+pub spec fn is_balanced_throughout(order: [Record]) -> Bool {
+  every parent: List<Text> { stays_balanced(inside(order, parent), parent.size) }
 }
 
 // Whether some group in the sample is a whole record or more below its share.
@@ -63,4 +69,15 @@ pub spec fn wastes_no_record(done: [Record], drawn: [Record], all: [Record], dep
 
 pub spec fn catches_up(done: [Record], rest: [Record], depth: Size) -> Bool {
   every length in 0..rest.size + 1 { wastes_no_record(done, rest[..length], done + rest, depth) }
+}
+
+// Whether `rest` is in balance at every cutoff where any order of the same records would be.
+pub spec fn is_balanced_where_possible(done: [Record], rest: [Record], depth: Size) -> Bool {
+  every other: List<Record> {
+    every length in 0..rest.size + 1 {
+      if is_permutation(other, rest) and is_balanced(done + other[..length], done + rest, depth) {
+        is_balanced(done + rest[..length], done + rest, depth)
+      }
+    }
+  }
 }

@@ -3,6 +3,12 @@ part of nesting
 
 proof fn fresh_order_keeps_shares(done: [Record], order: [Record]) {
   require is_ordered_below(done, order, 0)
+  claim every parent: List<Text> {
+    if done.is_empty() { stays_balanced(inside(order, parent), parent.size) }
+  } by {
+    parent_stays_balanced(done, order, parent)
+  }
+
   claim every category: List<Text> {
     if done.is_empty() and category.size > 0 { keeps_share(order, category) }
   } by {
