@@ -109,6 +109,9 @@ pub fn Order.balance_at(self, cutoff: Int) -> List<Balance> fails Problem {
   claim succeeds == (0 <= cutoff <= @records.size)
   claim if succeeds { balance.is_true_report(result, @records, cutoff) }
 
+  // No category is listed twice.
+  claim if succeeds { balance.lists_each_once(result) }
+
   if cutoff < 0 or cutoff > @records.size { fail :cutoff_out_of_range(cutoff) }
   balance.at_cutoff(@records, cutoff)
 }

@@ -26,6 +26,7 @@ pub fn Balance.is_within_one(self) -> Bool {
 pub fn at_cutoff(order: [Record], cutoff: Size) -> List<Balance> {
   require cutoff <= order.size
   claim is_true_report(result, order, cutoff)
+  claim lists_each_once(result)
 
   sizes = tally(order)
   counts = tally(order[..cutoff])
@@ -36,6 +37,10 @@ pub fn at_cutoff(order: [Record], cutoff: Size) -> List<Balance> {
       listed.is_empty()
         or _rest.has(listed)
         or any balance in balances { balance.category == listed }
+    }
+
+    invariant every listed: List<Text> {
+      balances.count(balance => balance.category == listed) <= Int(not _rest.has(listed))
     }
 
     if category.is_empty() { continue }
@@ -56,6 +61,7 @@ pub fn at_cutoff(order: [Record], cutoff: Size) -> List<Balance> {
 // Counts the records in each category that has any. Every record is in the category [].
 fn tally(records: [Record]) -> Map<List<Text>, Int> {
   claim every category: List<Text> { (result.get(category) else 0) == count_in(records, category) }
+  claim every _, count in result { count > 0 }
 
   var counts = Map<List<Text>, Int>()
   for at, record in records {
@@ -73,7 +79,7 @@ fn tally(records: [Record]) -> Map<List<Text>, Int> {
   counts
 }
 
-// Whether every category that has records is listed, and all the counts are right.
+// Whether just the categories that have records are listed, and all the counts are right.
 pub spec fn is_true_report(balances: [Balance], order: [Record], cutoff: Int) -> Bool {
   (every balance in balances { balance.is_true_of(order, cutoff) }) and every category: List<Text> {
     if category.size > 0 and count_in(order, category) > 0 {
@@ -82,8 +88,14 @@ pub spec fn is_true_report(balances: [Balance], order: [Record], cutoff: Int) ->
   }
 }
 
+pub spec fn lists_each_once(balances: [Balance]) -> Bool {
+  every category: List<Text> { balances.count(balance => balance.category == category) <= 1 }
+}
+
 spec fn Balance.is_true_of(self, order: [Record], cutoff: Int) -> Bool {
   0 <= cutoff <= order.size
+    and @category.size > 0
+    and @size > 0
     and @count == count_in(order[..cutoff], @category)
     and @size == count_in(order, @category)
     and @parent_count == count_in(order[..cutoff], parent_of(@category))
