@@ -52,6 +52,7 @@ fn arrange_below(done: [Record], waiting: [Record], depth: Size, edit rng: Rng) 
         and quotas[index].size == quotas[index].taken + queues[index].size
     }
 
+    // Each child's queue is already in order, all the way down.
     invariant every index in 0..at {
       names[index] is none
         or is_ordered_below(named(done, names[index], depth), queues[index], depth + 1)

@@ -35,6 +35,8 @@ pub fn turns(quotas: [Quota], start: Size, phases: [F64]) -> List<Size> {
     invariant scheduler.slack.now == now and scheduler.total == total and chosen.size == now - start
     invariant is_after(scheduler.quotas, quotas, chosen)
     invariant if start == 0 { scheduler.is_on_track() and is_fair(chosen, quotas, total) }
+
+    // The turns so far were needed by every later cutoff that has too few.
     invariant scheduler.has_spent_well(quotas)
     invariant every length in 0..chosen.size + 1 {
       wastes_no_turn(chosen[..length], quotas, start + length, total)

@@ -72,22 +72,14 @@ proof fn merge_is_ordered(
   } by {
     if parent.size == depth {
       filter_all(done, record => record.is_in(parent))
-      filter_all(order, record => record.is_in(parent))
       parent_is_ordered(done, order, queues, turns, quotas, names, depth)
     } else if names.find_where(name => name == parent[depth]) is some(index) {
       descendant_is_ordered(done, order, queues, turns, names, index, parent, depth)
     } else {
       count_follows_turns(order, queues, turns, names, depth, order.size)
-      prove count_named(order, parent[depth], depth) == 0
       filter_none(order, record => record.is_in(parent))
-      nothing_is_ordered(inside(done, parent), inside(order, parent), parent.size)
     }
   }
-}
-
-proof fn nothing_is_ordered(done: [Record], rest: [Record], depth: Size) {
-  require rest.size == 0
-  claim is_ordered(done, rest, depth)
 }
 
 // A group's count in a prefix of the merge is its number of turns.
@@ -112,7 +104,6 @@ proof fn count_follows_turns(
 
   if length > 0 {
     count_follows_turns(order, queues, turns, names, depth, length - 1)
-    prove order[length - 1].name_at(depth) == names[turns[length - 1]]
   }
 }
 

@@ -18,18 +18,8 @@ proof fn groups_add_up(few: [Record], many: [Record], depth: Size) {
       >= count_named(few, last.name_at(depth), depth)
       > 0
     if many.find_where(record => record.name_at(depth) == last.name_at(depth)) is some(at) {
-      count_without(few, few.size - 1, depth)
-      count_without(many, at, depth)
       groups_add_up(few.without(few.size - 1), many.without(at), depth)
     }
-  }
-}
-
-proof fn count_without(records: [Record], at: Int, depth: Size) {
-  require 0 <= at < records.size
-  claim every name: Text? {
-    count_named(records.without(at), name, depth)
-      == count_named(records, name, depth) - Int(records[at].name_at(depth) == name)
   }
 }
 
@@ -48,6 +38,8 @@ proof fn no_waste_is_best(
 
   if has_short_group(done + drawn, all, depth) {
     prove all.size > 0
+
+    // `drawn` keeps to each share rounded down, which `other` has to reach.
     prove every name: Text? {
       count_named(drawn, name, depth) <= count_named(other, name, depth)
     }
@@ -83,13 +75,8 @@ proof fn parent_keeps_balance(done: [Record], before: [Record], after: [Record],
   }
 
   prove every cutoff in 0..all.size + 1 { is_balanced(all[..cutoff], all, depth) } by {
-    prove is_balanced(was[..cutoff], all, depth)
-    if cutoff <= done.size {
-      prove identical(all[..cutoff], was[..cutoff])
-    } else {
+    if cutoff > done.size {
       length = cutoff - done.size
-      prove identical(was[..cutoff], done + before[..length])
-      prove identical(all[..cutoff], done + after[..length])
       no_waste_is_best(done, after[..length], before[..length], all, depth)
     }
   }
@@ -104,9 +91,6 @@ pub proof fn redraw_keeps_balance(done: [Record], before: [Record], after: [Reco
   claim is_balanced_throughout(done + after)
 
   prove every parent: List<Text> { stays_balanced(inside(done + after, parent), parent.size) } by {
-    filter_join(done, before, record => record.is_in(parent))
-    filter_join(done, after, record => record.is_in(parent))
-    permutation_filter(before, after, record => record.is_in(parent))
     parent_keeps_balance(
       inside(done, parent),
       inside(before, parent),

@@ -57,7 +57,6 @@ proof fn owed_fits(quotas: [Quota], from: Int, cutoff: Int, total: Int) {
       quota => total * quota.owed(cutoff, total),
       quota => (cutoff - from) * quota.size,
     )
-    sum_scaled(quotas, cutoff - from, quota => quota.size, quota => (cutoff - from) * quota.size)
   }
 }
 
@@ -127,5 +126,4 @@ proof fn nothing_is_wasted(scheduler: Scheduler, quotas: [Quota], chosen: [Size]
 
   (now, total) = (scheduler.slack.now, scheduler.total)
   prove if leaves_short(chosen, quotas, now, total) { all_owed(scheduler.quotas, now, total) > 0 }
-  prove if leaves_short(chosen, quotas, now, total) { scheduler.slack.spare[now] < 0 }
 }

@@ -5,30 +5,19 @@ proof fn fresh_order_keeps_shares(done: [Record], order: [Record]) {
   require is_ordered_below(done, order, 0)
   claim every parent: List<Text> {
     if done.is_empty() { stays_balanced(inside(order, parent), parent.size) }
-  } by {
-    parent_stays_balanced(done, order, parent)
   }
 
   claim every category: List<Text> {
     if done.is_empty() and category.size > 0 { keeps_share(order, category) }
   } by {
-    parent_stays_balanced(done, order, parent_of(category))
     child_keeps_share(order, category)
   }
 
   claim every parent: List<Text> {
     if done.is_empty() { keeps_own_share(order, parent) }
   } by {
-    parent_stays_balanced(done, order, parent)
     parent_keeps_own_share(order, parent)
   }
-}
-
-proof fn parent_stays_balanced(done: [Record], order: [Record], parent: List<Text>) {
-  require is_ordered_below(done, order, 0), done.is_empty()
-  claim stays_balanced(inside(order, parent), parent.size)
-
-  prove is_ordered(inside(done, parent), inside(order, parent), parent.size)
 }
 
 // A prefix of the whole order holds a prefix of each parent's records.
@@ -37,11 +26,6 @@ proof fn prefix_is_balanced(order: [Record], parent: [Text], cutoff: Int) {
   claim is_balanced(inside(order[..cutoff], parent), inside(order, parent), parent.size)
   claim inside(order[..cutoff], parent).size == count_in(order[..cutoff], parent)
   claim inside(order, parent).size == count_in(order, parent)
-
-  sample = inside(order[..cutoff], parent)
-  filter_join(order[..cutoff], order[cutoff..], record => record.is_in(parent))
-  prove sample.size <= inside(order, parent).size
-  prove identical(sample, inside(order, parent)[..sample.size])
 }
 
 proof fn child_is_group(records: [Record], category: [Text]) {
@@ -64,7 +48,6 @@ proof fn child_keeps_share(order: [Record], category: [Text]) {
 
   parent = parent_of(category)
   (size, parent_size) = (count_in(order, category), count_in(order, parent))
-  child_is_group(order, category)
   prove every cutoff in 0..order.size + 1 {
     size == 0
       or is_near_share(
@@ -95,6 +78,5 @@ proof fn parent_keeps_own_share(order: [Record], parent: [Text]) {
       )
   } by {
     prefix_is_balanced(order, parent, cutoff)
-    own_records_are_group(order[..cutoff], parent)
   }
 }
