@@ -3,6 +3,8 @@ import random { Rng }
 import /src/samples { batch, members }
 import /stopanywhere { Order, Record }
 
+const runs = 3_000
+
 // What each revision does.
 type Change = nothing | replace_one | add_to_large
 
@@ -32,10 +34,13 @@ fn wait_for(category: [Text], records: [Record], change: Change, limit: Size, se
   limit
 }
 
-// Allows three standard deviations.
+// Returns how many standard deviations a count is from what that chance would give.
+fn deviations(count: Int, tries: Int, chance: F64) -> F64 {
+  (F64(count) - chance * F64(tries)).abs() / (chance * (1.0 - chance) * F64(tries)).sqrt()
+}
+
 fn expect_fair_chance(waits: [Int], cutoff: Int, chance: F64) {
-  found = F64(waits.count(waited => waited < cutoff)) / F64(waits.size)
-  expect (found - chance).abs() < 3.0 * (chance * (1.0 - chance) / F64(waits.size)).sqrt()
+  expect deviations(waits.count(waited => waited < cutoff), waits.size, chance) < 3.0
 }
 
 // These chances were once 14.5% and 36%.
@@ -75,4 +80,58 @@ test "a revision shuffles the added records in with those that were waiting" {
   }
 
   expect seen.size == 16 and seen.all((_, count) => 430 < count < 570)
+}
+
+// A fresh order of these sizes has no bias.
+const unbiased: List<List<Int>> = [[7, 3], [3, 1, 3, 3]]
+
+// This compares sixty chances, so it allows four standard deviations.
+test "each category comes up as often at each position, with a revision after every record" {
+  set_time_limit(120s)
+  sizes = each(unbiased)
+  var records = List<Record>(), seen = Map<(Text, Int), Int>()
+  for name, size in sizes { records += batch("{name}", size) }
+
+  for seed in 0..runs {
+    var rng = random.new(seed)
+    var order = Order.new(records, edit rng)
+    while order.next() is some(record) {
+      seen.increment((record.categories[0], order.handed_out_count))
+      order.revise(edit rng)
+    }
+  }
+
+  for name, size in sizes {
+    chance = F64(size) / F64(records.size)
+    for position in 1..=records.size {
+      expect deviations(seen.get(("{name}", position)) else 0, runs, chance) < 4.0
+    }
+  }
+}
+
+// For each of many seeds, returns how many of the revised remainder come before the category's
+// first.
+fn waits_after(category: [Text], done: [Record], waiting: [Record], add: [Record]) -> List<Int> {
+  List.filled_by(runs, seed => {
+    var rng = random.new(seed), order = Order.restore(done, waiting)
+    order.revise(edit rng, add)
+    order.remainder().find_where(record => record.categories == category) else panic("it's waiting")
+  })
+}
+
+test "new categories that have to catch up aren't favored by where they're listed" {
+  waits = waits_after(["West"], batch("North", 8), [], add: batch("East", 4) + batch("West", 4))
+  expect_fair_chance(waits, 1, 0.5)
+}
+
+test "a lone record isn't rushed to the front when a new sibling has caught up" {
+  north = batch("North", 40)
+  waits = waits_after(["Lone"], north[..20], north[20..] + batch("Lone", 1), add: batch("West", 3))
+  expect_fair_chance(waits, 12, 0.5)
+}
+
+test "a record isn't rushed because its category had the first turn" {
+  (first, north) = (batch("First", 2), batch("North", 38))
+  waits = waits_after(["First"], first[..1] + north[..29], north[29..], add: first[1..])
+  expect_fair_chance(waits, 2, 0.2)
 }
