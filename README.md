@@ -41,22 +41,28 @@ demo/main.stet does the same with ten thousand records.
 A call that's refused fails with a `Problem`, which names the id or the cutoff.
 
 ## What to know
-- **A revision can unbalance what's been handed out,** since it changes the shares. Within each parent, categories that are behind then catch up as fast as they can, and those that are ahead wait. `is_within_one()` says where the balance is back.
+- **A revision can unbalance what's been handed out,** since it changes the shares. Within each parent, categories that are a whole record short then catch up as fast as they can between them, and those that are ahead wait.
+- **A balance that's back can go again.** Hand out two records, each alone in its category, and add new categories of 4 and 5 records. All are within one at cutoff 2, and no order could be at cutoff 3. So check `is_within_one()` at the cutoff where you stop. Records that stop at a parent have no row to check.
+- **Small categories wait while others catch up,** since they're seldom a whole record short. If you withdraw all that's left of a large category, that can last almost to the end.
 - **Added records get no priority within their category.** They're shuffled in with those that are waiting, so they're less likely to be reviewed than those that were there from the start. If that matters, make the batch a category.
-- **Records' chances are close to equal, but not exactly.** Records with the same categories are shuffled evenly, and the timing of each category's turns is random too. In our trials a category's mean count at a cutoff was within about 0.2 of a record of its share. That can add up over many small categories.
+- **Records' chances are close to equal, but not exactly.** Records with the same categories are shuffled evenly, and the timing of each category's turns is random too. In our trials a category's mean count at a cutoff was within about 0.3 of a record of its share, and revisions that kept the balance made little difference, even after every record. It's worst when several small categories stand beside one large one: with sizes 98, 1 and 1, each lone record is among the first 49 about 37% of the time.
 - **Time grows with a parent's records times its number of children.** Ten thousand records in 200 offices take about 15 ms, and a million in 2,000 offices about 2 s. Ten thousand categories under one parent take 0.5 s, and a hundred thousand nearly a minute. A revision costs about as much as a fresh order.
 
 ## What's proved
 These hold for any records, any depth of categories and any random numbers, for every call that returns.
 - A fresh order has every record exactly once, and is refused only if an id is repeated. No order ever has an id twice.
-- In a fresh order, each category's count in any prefix is less than one record away from its share of its parent's count.
+- In a fresh order, each category's count in any prefix is less than one record away from its share of its parent's count. So is the count of the records that stop at a parent, taken together.
 - Records are handed out in order, and no call changes, moves or takes back one that has been.
 - A revised remainder has exactly the records that were waiting, less those withdrawn, plus those added. A revision is refused only for an id that's unknown, already handed out or repeated, and then leaves the order as it was.
-- The balance at a cutoff lists every category that has records, with its true counts and its parent's, and `is_within_one()` is exact.
+- These hold at every cutoff of a revised remainder, inside every parent. Shares are by the new totals, and the records that stop at the parent count as one more category.
+  - A category that has had a record from the remainder is less than one record above its share. If a sibling is a whole record short, it isn't above its share at all.
+  - The parent's categories are all within one record of their shares, if any order of the remainder could have them so at the same count of the parent's records.
+- If an order is in balance at every cutoff, as a fresh one is, it still is after a revision that adds and withdraws nothing.
+- The balance at a cutoff lists each category that has records once, and no others. Each has its true counts and its parent's, and `is_within_one()` is exact.
 - A restored order has just the two parts that it was given.
 
 ## What's only tested
-- How a revised remainder catches up, and that it stays in balance if nothing was added or withdrawn.
-- That the order is random, and how even the chances are.
-- `share()`, and that a balance is sorted and lists each category just once, and no others.
+- That the order is random, and how even the chances are, both when it's fresh and over many revisions. That's measured for some chosen sizes of category.
+- That a seed repeats its order, and that a refused revision uses no random numbers.
+- `share()`, that a balance is sorted, and which id or cutoff a refusal names.
 - That calls return. Indexes and overflow are checked at run time.

@@ -120,7 +120,8 @@ pub fn Order.balance_at(self, cutoff: Int) -> List<Balance> fails Problem {
 // To move a waiting record to another category, withdraw it and add it in the same call.
 //
 // The records that have been handed out stay as they are, and count toward their categories' new
-// shares. So a category that's now behind catches up first, and one that's ahead waits.
+// shares. So a category that's now behind catches up first, and one that's ahead waits. The balance
+// can come back and go again, so check it at the cutoff where you stop.
 pub fn Order.revise(edit self, edit rng: Rng, add: [Record] = [], withdraw: [Text] = [])
     fails Problem {
   spec wanted = (old self).remainder().filter(record => not withdraw.has(record.id)) + add
