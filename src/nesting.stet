@@ -13,7 +13,7 @@ import ./record { Record, count_in, count_stopping_at, keeps_own_share, keeps_sh
 import ./schedule { is_fair, leaves_short, turns_of, wastes_no_turn }
 
 // One parent's records, by the name of their child. Those that stop at the parent have none.
-type Groups = Map<Text?, List<Record>>
+type Groups = Map<Text?, List<read Record>>
 
 // Returns the waiting records, in the order in which they should follow those that are done.
 pub fn arrange(done: [Record], waiting: [Record], edit rng: Rng) -> List<Record> {
@@ -31,25 +31,51 @@ pub fn arrange(done: [Record], waiting: [Record], edit rng: Rng) -> List<Record>
     catches_up(inside(done, parent), inside(result, parent), parent.size)
   }
 
-  order = arrange_below(done, waiting, 0, edit rng)
+  order = copy_each(arrange_below(borrow_each(done), borrow_each(waiting), 0, edit rng))
+  prove is_ordered_below(done, order, 0)
   proof fresh_order_keeps_shares(done, order)
   order
 }
 
-// Does the same for the records of one category, whose children are named at `depth`.
-fn arrange_below(done: [Record], waiting: [Record], depth: Size, edit rng: Rng) -> List<Record> {
+// Every level has lists of its own. If they held copies of the records, each with all its
+// categories, memory would grow with the square of the depth.
+fn borrow_each(records: [Record]) -> List<read Record> {
+  claim identical(result[..], records)
+
+  var borrowed = List<read Record>()
+  for record in records { borrowed.push(record) }
+  borrowed
+}
+
+fn copy_each(records: [read Record]) -> List<Record> {
+  claim identical(result[..], records)
+
+  records.map(record => copy record)
+}
+
+// Arranges the records of one category, whose children are named at `depth`.
+fn arrange_below(
+  done: [read Record],
+  waiting: [read Record],
+  depth: Size,
+  edit rng: Rng,
+) -> List<read Record> {
   claim is_permutation(result, waiting)
   claim is_ordered_below(done, result, depth)
 
   done_groups = done.group_by(record => record.name_at(depth))
   groups = waiting.group_by(record => record.name_at(depth))
 
-  var queues = List<List<Record>>(), quotas = List<Quota>()
+  var queues = List<List<read Record>>(), quotas = List<Quota>()
   names = groups.keys()
   for at, name in names {
     invariant every index in 0..at {
       quotas[index].taken == count_named(done, names[index], depth)
         and quotas[index].size == quotas[index].taken + queues[index].size
+    }
+
+    invariant every index in 0..at {
+      is_permutation(queues[index], named(waiting, names[index], depth))
     }
 
     // Each child's queue is already in order, all the way down.
@@ -60,6 +86,7 @@ fn arrange_below(done: [Record], waiting: [Record], depth: Size, edit rng: Rng) 
 
     group = groups[name]
     group_done = done_groups.get(name) else []
+    prove identical(group[..], named(waiting, name, depth))
     prove identical(group_done[..], named(done, name, depth))
     prove group_done.size == count_named(done, name, depth)
     quotas.push(Quota { size: group_done.size + group.size, taken: group_done.size })
@@ -101,7 +128,7 @@ fn draw_phases(quotas: [Quota], waiting: Groups, done: Groups, edit rng: Rng) ->
   drawn
 }
 
-fn shuffled(records: [Record], edit rng: Rng) -> List<Record> {
+fn shuffled(records: [read Record], edit rng: Rng) -> List<read Record> {
   claim is_permutation(result, records)
 
   var order = copy records
@@ -110,11 +137,11 @@ fn shuffled(records: [Record], edit rng: Rng) -> List<Record> {
 }
 
 // For each turn, takes the next record from the queue that it names.
-fn interleave(queues: [List<Record>], turns: [Size]) -> List<Record> {
+fn interleave(queues: [List<read Record>], turns: [Size]) -> List<read Record> {
   proved require every index, queue in queues { turns_of(turns, index) == queue.size }
   claim is_merge(result, queues, turns)
 
-  var order = List<Record>(), taken = List.filled(queues.size, 0)
+  var order = List<read Record>(), taken = List.filled(queues.size, 0)
   for at, turn in turns {
     invariant every index in 0..queues.size { taken[index] == turns_of(turns[..at], index) }
 

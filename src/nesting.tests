@@ -57,8 +57,10 @@ test "the records that are done count toward their offices' quotas" {
 // Leaving them out makes a lean near the end of an order that takes many runs to see.
 test "finished categories count when the phases are drawn again" {
   (north, south) = (batch("N", 4), batch("S", 3))
-  done = (batch("W", 1) + north[..2] + south[..1]).group_by(record => record.name_at(0))
-  waiting = (north[2..] + south[1..]).group_by(record => record.name_at(0))
+  all_done = batch("W", 1) + north[..2] + south[..1]
+  all_waiting = north[2..] + south[1..]
+  done = borrow_each(all_done).group_by(record => record.name_at(0))
+  waiting = borrow_each(all_waiting).group_by(record => record.name_at(0))
   quotas = [Quota { size: 4, taken: 2 }, Quota { size: 3, taken: 1 }, Quota { size: 1, taken: 1 }]
   var rng = random.new(1), same_rng = random.new(1)
   expect draw_phases(quotas[..2], waiting, done, edit rng)

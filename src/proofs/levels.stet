@@ -25,9 +25,9 @@ spec fn is_ordered_below(done: [Record], rest: [Record], depth: Int) -> Bool {
 
 // Whether `order` merges the queues by a schedule of their quotas.
 spec fn is_scheduled(
-  done: [Record],
-  order: [Record],
-  queues: [List<Record>],
+  done: [read Record],
+  order: [read Record],
+  queues: [List<read Record>],
   turns: [Size],
   quotas: [Quota],
   names: [Text?],
@@ -48,9 +48,9 @@ spec fn is_scheduled(
 
 // The schedule orders the parent. Any category inside it has just the order that its queue gave it.
 proof fn merge_is_ordered(
-  done: [Record],
-  order: [Record],
-  queues: [List<Record>],
+  done: [read Record],
+  order: [read Record],
+  queues: [List<read Record>],
   turns: [Size],
   quotas: [Quota],
   names: [Text?],
@@ -84,8 +84,8 @@ proof fn merge_is_ordered(
 
 // A group's count in a prefix of the merge is its number of turns.
 proof fn count_follows_turns(
-  order: [Record],
-  queues: [List<Record>],
+  order: [read Record],
+  queues: [List<read Record>],
   turns: [Size],
   names: [Text?],
   depth: Size,
@@ -108,9 +108,9 @@ proof fn count_follows_turns(
 }
 
 proof fn parent_is_ordered(
-  done: [Record],
-  order: [Record],
-  queues: [List<Record>],
+  done: [read Record],
+  order: [read Record],
+  queues: [List<read Record>],
   turns: [Size],
   quotas: [Quota],
   names: [Text?],
@@ -142,9 +142,9 @@ proof fn parent_is_ordered(
 
 // A group with no quota has no records left, so it can't be short.
 proof fn turns_become_records(
-  done: [Record],
-  drawn: [Record],
-  all: [Record],
+  done: [read Record],
+  drawn: [read Record],
+  all: [read Record],
   turns: [Size],
   quotas: [Quota],
   names: [Text?],
@@ -173,8 +173,8 @@ proof fn turns_become_records(
 
 // If only one queue has records of a category, the merge keeps them in that queue's order.
 proof fn merge_keeps_order(
-  order: [Record],
-  queues: [List<Record>],
+  order: [read Record],
+  queues: [List<read Record>],
   turns: [Size],
   index: Int,
   category: [Text],
@@ -198,9 +198,9 @@ proof fn merge_keeps_order(
 }
 
 proof fn descendant_is_ordered(
-  done: [Record],
-  order: [Record],
-  queues: [List<Record>],
+  done: [read Record],
+  order: [read Record],
+  queues: [List<read Record>],
   turns: [Size],
   names: [Text?],
   index: Int,
@@ -221,7 +221,7 @@ proof fn descendant_is_ordered(
   child_holds_category(done, names[index], parent, depth)
 }
 
-proof fn child_holds_category(records: [Record], name: Text?, category: [Text], depth: Size) {
+proof fn child_holds_category(records: [read Record], name: Text?, category: [Text], depth: Size) {
   require depth < category.size, name == category[depth]
   decreases records.size
   claim identical(inside(named(records, name, depth), category), inside(records, category))

@@ -1,12 +1,12 @@
 // Why merging the children's orders loses no record, and which queue holds each category.
 part of nesting
 
-spec fn named(records: [Record], name: Text?, depth: Size) -> [Record] {
+spec fn named(records: [read Record], name: Text?, depth: Size) -> [read Record] {
   records.filter(record => record.name_at(depth) == name)
 }
 
 // Whether each queue has a different name, and only records of that name.
-spec fn is_sorted_out(queues: [List<Record>], names: [Text?], depth: Size) -> Bool {
+spec fn is_sorted_out(queues: [List<read Record>], names: [Text?], depth: Size) -> Bool {
   names.size == queues.size
     and (every j in 0..names.size {
       every i in 0..j { names[i] != names[j] }
@@ -17,7 +17,12 @@ spec fn is_sorted_out(queues: [List<Record>], names: [Text?], depth: Size) -> Bo
 }
 
 // Whether the queues are the records, grouped by their names at `depth`.
-spec fn is_split(records: [Record], queues: [List<Record>], names: [Text?], depth: Size) -> Bool {
+spec fn is_split(
+  records: [read Record],
+  queues: [List<read Record>],
+  names: [Text?],
+  depth: Size,
+) -> Bool {
   names.size == queues.size
     and (every j in 0..names.size {
       every i in 0..j { names[i] != names[j] }
@@ -27,14 +32,14 @@ spec fn is_split(records: [Record], queues: [List<Record>], names: [Text?], dept
 }
 
 // Whether this is the record that turn number `at` takes from its queue.
-spec fn is_drawn_at(record: Record, queues: [List<Record>], turns: [Size], at: Int) -> Bool {
+spec fn is_drawn_at(record: Record, queues: [List<read Record>], turns: [Size], at: Int) -> Bool {
   0 <= at < turns.size
     and turns[at] < queues.size
     and turns_of(turns[..at], turns[at]) < queues[turns[at]].size
     and identical(record, queues[turns[at]][turns_of(turns[..at], turns[at])])
 }
 
-spec fn is_merge(order: [Record], queues: [List<Record>], turns: [Size]) -> Bool {
+spec fn is_merge(order: [read Record], queues: [List<read Record>], turns: [Size]) -> Bool {
   order.size == turns.size
     and (every at in 0..order.size { is_drawn_at(order[at], queues, turns, at) })
     and every index, queue in queues { turns_of(turns, index) == queue.size }
@@ -43,8 +48,8 @@ spec fn is_merge(order: [Record], queues: [List<Record>], turns: [Size]) -> Bool
 // If only one queue has records of some kind, a prefix of the merge has as many of them as the part
 // of that queue that has been drawn.
 proof fn merge_follows_queue(
-  order: [Record],
-  queues: [List<Record>],
+  order: [read Record],
+  queues: [List<read Record>],
   turns: [Size],
   index: Int,
   cutoff: Int,
@@ -67,10 +72,10 @@ proof fn merge_follows_queue(
 
 // All copies of a record are in one queue, and the merge draws the whole of it.
 proof fn merge_keeps_records(
-  order: [Record],
-  queues: [List<Record>],
+  order: [read Record],
+  queues: [List<read Record>],
   turns: [Size],
-  records: [Record],
+  records: [read Record],
   names: [Text?],
   depth: Size,
 ) {
@@ -99,8 +104,8 @@ proof fn merge_keeps_records(
 
 // Whether this queue has just the records of the child that leads to the category.
 spec fn is_holder(
-  order: [Record],
-  queues: [List<Record>],
+  order: [read Record],
+  queues: [List<read Record>],
   turns: [Size],
   index: Int,
   category: [Text],
@@ -117,8 +122,8 @@ spec fn is_holder(
 
 // The records all have the same parent, so a name is enough to tell its children apart.
 proof fn finds_holder(
-  order: [Record],
-  queues: [List<Record>],
+  order: [read Record],
+  queues: [List<read Record>],
   turns: [Size],
   names: [Text?],
   index: Int,
