@@ -31,6 +31,12 @@ test "a seed gives the fresh order that it always has" {
   expect ids(order.records).join(" ") == "N#0 S#0 W#0 N/a#0 N/b#0 S#1 N/a#1 N/a#2 S#2 N/b#1"
 }
 
+test "so do other seeds, whichever category they start with" {
+  records = batch("a", 1) + batch("b", 5) + batch("c", 2) + batch("d", 3)
+  firsts = List.filled_by(40, seed => fresh(records, seed).records[0].categories[0])
+  expect firsts.join("") == "aabcbcbbbdbdbbdbabcddbcbbccbcddbcdabadcd"
+}
+
 test "batches follow the order, and the last one may be short" {
   var order = fresh(batch("North", 5))
   planned = copy order.records
