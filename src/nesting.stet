@@ -31,6 +31,12 @@ pub fn arrange(done: [Record], waiting: [Record], edit rng: Rng) -> List<Record>
     catches_up(inside(done, parent), inside(result, parent), parent.size)
   }
 
+  // An auditor may use a later release of Stet, which needn't give the same results for these.
+  claim never uses Rng.weighted
+  claim never uses Rng.choice
+  claim never uses Rng.chance
+  claim never uses Rng.between
+
   order = copy_each(arrange_below(borrow_each(done), borrow_each(waiting), 0, edit rng))
   prove is_ordered_below(done, order, 0)
   proof fresh_order_keeps_shares(done, order)
