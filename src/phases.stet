@@ -28,13 +28,25 @@ pub fn draw(quotas: [Quota], leader: Size?, edit rng: Rng) -> List<F64> {
     if quotas.all(quota => behind(quota, start, total).abs() < 1.0) {
       settle(edit phases, quotas, index, edit rng)
     }
-  } else if rng.weighted(quotas.map(quota => F64(quota.size))) is some(first) {
+  } else if total > 0 {
     // Independent phases would favor large categories for the first turn. So it goes to the
     // category of a record that's drawn at random.
-    phases[first] = 0.0
+    phases[draw_leader(quotas, total, edit rng)] = 0.0
   }
 
   phases
+}
+
+// Draws a quota by its size, as `Rng.weighted` would, but the same way in every release of Stet.
+fn draw_leader(quotas: [Quota], total: Size, edit rng: Rng) -> Size {
+  drawn = rng.float() * F64(total)
+  var passed = 0
+  for index, quota in quotas {
+    passed += quota.size
+    if drawn < F64(passed) { return index }
+  }
+
+  panic("the sizes add up to more than was drawn")
 }
 
 // Returns how many records the category is below its share.
