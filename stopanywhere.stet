@@ -45,6 +45,7 @@ pub type Order { pub readonly records: List<Record>, pub readonly handed_out_cou
 // Makes a fresh order. The same list of records and the same random numbers give the same order.
 pub fn Order.new(records: [Record], edit rng: Rng) -> Order fails Problem {
   claim succeeds == has_distinct_ids(records)
+  claim if fails { identical(rng, old rng) }
 
   // Every record appears exactly once.
   claim if succeeds {
@@ -80,9 +81,18 @@ pub fn Order.restore(handed_out: [Record], remainder: [Record]) -> Order fails P
   Order { records, handed_out_count: handed_out.size }
 }
 
-pub fn Order.handed_out(self) -> [Record] { @records[..@handed_out_count] }
+pub fn Order.handed_out(self) -> [Record] {
+  claim result.size == @handed_out_count and result.is_prefix_of(@records)
 
-pub fn Order.remainder(self) -> [Record] { @records[@handed_out_count..] }
+  @records[..@handed_out_count]
+}
+
+pub fn Order.remainder(self) -> [Record] {
+  // Each record is in just one of the two parts.
+  claim @handed_out() + result == @records
+
+  @records[@handed_out_count..]
+}
 
 // Hands out the next record, or returns none if there are no more.
 pub fn Order.next(edit self) -> Record? {
@@ -134,6 +144,9 @@ pub fn Order.revise(edit self, edit rng: Rng, add: [Record] = [], withdraw: [Tex
 
   // The remainder has just the records that were asked for, or else nothing has changed.
   claim if succeeds { is_permutation(@remainder(), wanted) } else { identical(self, old self) }
+
+  // An auditor needn't repeat the calls that were refused.
+  claim if fails { identical(rng, old rng) }
 
   // Inside every parent, the remainder never puts a category a whole record above its share. At a
   // cutoff where one is a whole record short, it has put no sibling above its share at all.
