@@ -26,10 +26,23 @@ fn expect_catching_up(order: Order, siblings: [Group], cutoff: Int) {
   expect short == max(0, owed - turns)
 }
 
+// No group has had a record while a sibling, even with one more, had a smaller part of its own out.
+fn expect_in_step(order: Order, siblings: [Group], cutoff: Int) {
+  counts = siblings.map(group => group.members(order.records[..cutoff]))
+  sizes = siblings.map(group => group.members(order.records))
+  for served, group in siblings {
+    if counts[served] == group.members(order.handed_out()) { continue }
+    for other in 0..siblings.size {
+      expect (counts[served] - 1) * sizes[other] <= (counts[other] + 1) * sizes[served]
+    }
+  }
+}
+
 fn expect_well_revised(order: Order) {
   for _, siblings in groups_of(order.records).group_by(group => group.parent) {
     for cutoff in order.handed_out_count..=order.records.size {
       expect_catching_up(order, siblings, cutoff)
+      expect_in_step(order, siblings, cutoff)
     }
   }
 }
@@ -77,6 +90,15 @@ test "a region, an office and the records with no office all catch up at once" {
   _ = order.hand_out(20)
   order.revise(edit rng, add: batch("W", 11) + batch("N", 9) + batch("S/Dover", 8))
   expect_well_revised(order)
+}
+
+test "two new regions catch up together, and not one after the other" {
+  var rng = random.new(each(0..10))
+  var order = Order.new(batch("North", 100), edit rng)
+  _ = order.hand_out(80)
+  order.revise(edit rng, add: batch("East", 40) + batch("West", 20))
+  expect members(order.remainder()[..18], ["East"]) == 12
+  expect members(order.remainder()[..18], ["West"]) == 6
 }
 
 test "revisions that change nothing keep the balance" (
