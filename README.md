@@ -41,6 +41,7 @@ demo/main.stet does the same with ten thousand records.
 A call that's refused fails with a `Problem`, which names the id or the cutoff.
 
 ## What to know
+- **Save `rng` with the order,** as a field of the same JSON, and go on with it after `restore`. Revisions that each start from the same seed can make the same draws, and so pass over the same records every time.
 - **A revision can unbalance what's been handed out,** since it changes the shares. Within each parent, categories that are a whole record short then catch up as fast as they can between them, and those that are ahead wait.
 - **A balance that's back can go again.** Hand out two records, each alone in its category, and add new categories of 4 and 5 records. All are within one at cutoff 2, and no order could be at cutoff 3. So check `is_within_one()` at the cutoff where you stop. Records that stop at a parent have no row to check.
 - **Small categories wait while others catch up,** since they're seldom a whole record short. If you withdraw all that's left of a large category, that can last almost to the end.

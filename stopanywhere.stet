@@ -70,6 +70,8 @@ pub fn Order.new(records: [Record], edit rng: Rng) -> Order fails Problem {
 }
 
 // Picks up an order from its saved `handed_out()` and `remainder()`, without reordering them.
+// Save the Rng with them. Revisions that each start from the same seed can pass over the same
+// records every time.
 pub fn Order.restore(handed_out: [Record], remainder: [Record]) -> Order fails Problem {
   claim succeeds == has_distinct_ids(handed_out + remainder)
   claim if succeeds {
