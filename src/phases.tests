@@ -76,6 +76,22 @@ test "lone records beside one large category lean no further than we say" {
   expect worst_bias([98, 1, 1]) < 0.27
 }
 
+test "many lone records move the large category by less than half a record" {
+  set_time_limit(120s)
+  expect worst_bias([380] + List.filled(20, 1)) < 0.45
+}
+
+// It has 0.63 of it, since the large category can't spare both of the others an early turn.
+test "a lone record beside a middling and a large category has over half its fair chance" {
+  set_time_limit(120s)
+  var rng = random.new(1), hits = 0
+  for _ in 0..runs {
+    hits += Int(redrawn_turns([1, 5, 100], [], edit rng)[..17].has(0))
+  }
+
+  expect F64(hits) / F64(runs) > 0.5 * 17.0 / 106.0
+}
+
 type Few = Int where 1 <= it <= 12
 
 test "phases are from 0 to 1, after any turns" (categories: List<(Few, u8)>, seed: Int) {

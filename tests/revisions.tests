@@ -136,3 +136,28 @@ test "catching up comes before a lone record's chance" {
   expect members(order.remainder()[..6], ["South"]) == 6
   expect_well_revised(order)
 }
+
+// The same open question. Small is ahead almost to the end, so one of the others stays short.
+test "closing even a small category holds back a lone record" {
+  var rng = random.new(each(0..10))
+  (north, south, small) = (batch("North", 500), batch("South", 459), batch("Small", 40))
+  var order = Order.restore(
+    north[..50] + south[..46] + small[..4],
+    north[50..] + south[46..] + small[4..] + batch("Lone", 1),
+  )
+  order.revise(edit rng, withdraw: ids(small[4..]))
+  expect members(order.records[..700], ["Lone"]) == 0
+}
+
+// This is an open question in NOTES.md.
+test "a balance doesn't show that the records with no office are short" {
+  var rng = random.new(1), records = List<Record>()
+  for office in 0..40 { records += batch("North/{office}", 5) }
+  var order = Order.new(records, edit rng)
+  _ = order.hand_out(120)
+  order.revise(edit rng, add: batch("North", 40))
+  no_office = Group { parent: ["North"], name: none }
+  expect no_office.members(order.handed_out()) == 0
+  expect share_of(no_office, order.records, 120) == (20, 20)
+  expect order.balance_at(120).all(row => row.is_within_one())
+}
