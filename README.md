@@ -43,11 +43,12 @@ A call that's refused fails with a `Problem`, which names the id or the cutoff.
 ## What to know
 - **Save `rng` with the order,** as a field of the same JSON, and go on with it after `restore`. Revisions that each start from the same seed can make the same draws, and so pass over the same records every time.
 - **A revision can unbalance what's been handed out,** since it changes the shares. Within each parent, categories that are a whole record short then catch up as fast as they can between them, and those that are ahead wait.
-- **A balance that's back can go again.** Hand out two records, each alone in its category, and add new categories of 4 and 5 records. All are within one at cutoff 2, and no order could be at cutoff 3. So check `is_within_one()` at the cutoff where you stop. Records that stop at a parent have no row to check.
-- **Small categories wait while others catch up,** since they're seldom a whole record short. If you withdraw all that's left of a large category, that can last almost to the end.
+- **A balance that's back can go again.** Hand out two records, each alone in its category, and add new categories of 4 and 5 records. All are within one at cutoff 2, and no order could be at cutoff 3. So check `is_within_one()` at the cutoff where you stop. Records that stop at a parent have no row, so they can be far out while every row is within one. To see them, give them a category such as "No office".
+- **Small categories wait while others catch up,** since they're seldom a whole record short. If you withdraw all that's left of a category that has had a few records, that can last almost to the end.
 - **Added records get no priority within their category.** They're shuffled in with those that are waiting, so they're less likely to be reviewed than those that were there from the start. If that matters, make the batch a category.
-- **Records' chances are close to equal, but not exactly.** Records with the same categories are shuffled evenly, and the timing of each category's turns is random too. In our trials a category's mean count at a cutoff was within about 0.3 of a record of its share, and revisions that kept the balance made little difference, even after every record. It's worst when several small categories stand beside one large one: with sizes 98, 1 and 1, each lone record is among the first 49 about 37% of the time.
-- **Time grows with a parent's records times its number of children.** Ten thousand records in 200 offices take about 15 ms, and a million in 2,000 offices about 2 s. Ten thousand categories under one parent take 0.5 s, and a hundred thousand nearly a minute. A revision costs about as much as a fresh order.
+- **Records' chances aren't all equal.** Records with the same categories are shuffled evenly, and the timing of each category's turns is random too. In our trials a category's mean count at a cutoff was within about half a record of its share, and revisions that kept the balance made little difference, even after every record. That matters most for a category whose share is still under one record, beside a much larger one. Its records had from about 0.55 to 1.4 times a fair chance. With sizes 98, 1 and 1, each lone record is among the first 49 about 37% of the time.
+- **Time grows with a parent's records times its number of children.** Ten thousand records in 200 offices take about 15 ms, and a million in 2,000 offices up to 5 s. Ten thousand categories under one parent take 0.5 s, and a hundred thousand nearly a minute. A revision costs about as much as a fresh order.
+- **A balance grows with the square of the depth,** since each row has its whole path. One record with 6,000 levels makes a balance of over a gigabyte, and one with a million can't be ordered, as the stack runs out. So limit the depth of records that you don't trust.
 
 ## What's proved
 These hold for any records, any depth of categories and any random numbers, for every call that returns.
@@ -55,6 +56,7 @@ These hold for any records, any depth of categories and any random numbers, for 
 - In a fresh order, each category's count in any prefix is less than one record away from its share of its parent's count. So is the count of the records that stop at a parent, taken together.
 - Records are handed out in order, and no call changes, moves or takes back one that has been.
 - A revised remainder has exactly the records that were waiting, less those withdrawn, plus those added. A revision is refused only for an id that's unknown, already handed out or repeated, and then leaves the order as it was.
+- A call that's refused uses no random numbers.
 - These hold at every cutoff of a revised remainder, inside every parent. Shares are by the new totals, and the records that stop at the parent count as one more category.
   - A category that has had a record from the remainder is less than one record above its share. If a sibling is a whole record short, it isn't above its share at all.
   - The parent's categories are all within one record of their shares, if any order of the remainder could have them so at the same count of the parent's records.
@@ -64,6 +66,8 @@ These hold for any records, any depth of categories and any random numbers, for 
 
 ## What's only tested
 - That the order is random, and how even the chances are, both when it's fresh and over many revisions. That's measured for some chosen sizes of category.
-- That a seed repeats its order, and that a refused revision uses no random numbers.
+- That a seed repeats its order.
+- That categories which are short catch up together, and not one after another.
+- That the memory for making or revising an order keeps in step with its records, however deep they are.
 - `share()`, that a balance is sorted, and which id or cutoff a refusal names.
 - That calls return. Indexes and overflow are checked at run time.
