@@ -75,6 +75,7 @@ fn arrange_below(
   var queues = List<List<read Record>>(), quotas = List<Quota>()
   names = groups.keys()
   for at, name in names {
+    // Each child's quota counts its records that are done, and those in its queue.
     invariant every index in 0..at {
       quotas[index].taken == count_named(done, names[index], depth)
         and quotas[index].size == quotas[index].taken + queues[index].size
@@ -92,7 +93,6 @@ fn arrange_below(
 
     group = groups[name]
     group_done = done_groups.get(name) else []
-    prove identical(group[..], named(waiting, name, depth))
     prove identical(group_done[..], named(done, name, depth))
     prove group_done.size == count_named(done, name, depth)
     quotas.push(Quota { size: group_done.size + group.size, taken: group_done.size })

@@ -37,8 +37,6 @@ proof fn no_waste_is_best(
   claim is_balanced(done + drawn, all, depth)
 
   if has_short_group(done + drawn, all, depth) {
-    prove all.size > 0
-
     // `drawn` keeps to each share rounded down, which `other` has to reach.
     prove every name: Text? {
       count_named(drawn, name, depth) <= count_named(other, name, depth)
