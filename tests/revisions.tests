@@ -149,8 +149,7 @@ test "closing even a small category holds back a lone record" {
   expect members(order.records[..700], ["Lone"]) == 0
 }
 
-// This is an open question in NOTES.md.
-test "a balance doesn't show that the records with no office are short" {
+test "a balance shows that the records with no office are short" {
   var rng = random.new(1), records = List<Record>()
   for office in 0..40 { records += batch("North/{office}", 5) }
   var order = Order.new(records, edit rng)
@@ -159,5 +158,9 @@ test "a balance doesn't show that the records with no office are short" {
   no_office = Group { parent: ["North"], name: none }
   expect no_office.members(order.handed_out()) == 0
   expect share_of(no_office, order.records, 120) == (20, 20)
-  expect order.balance_at(120).all(row => row.is_within_one())
+  rows = order.balance_at(120)
+  expect rows.size == 42 and rows.filter(row => not row.is_within_one()) == [rows[1]]
+  expect rows[..2].all(row => row.category == ["North"]) and rows[1].share() == 20.0
+  expect rows[..2].map(row => (row.count, row.size, row.parent_count, row.parent_size))
+    == [(120, 240, 120, 240), (0, 40, 120, 240)]
 }
