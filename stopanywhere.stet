@@ -124,6 +124,11 @@ pub fn Order.balance_at(self, cutoff: Int) -> List<Balance> fails Problem {
   // No category is listed twice.
   claim if succeeds { balance.lists_each_once(result) }
 
+  // The rows are never all within one while some group of records is a whole record out.
+  claim if succeeds and every row in result { row.is_near_share() } {
+    balance.is_all_well(@records, cutoff)
+  }
+
   if cutoff < 0 or cutoff > @records.size { fail :cutoff_out_of_range(cutoff) }
   balance.at_cutoff(@records, cutoff)
 }

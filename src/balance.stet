@@ -1,6 +1,6 @@
 // Counts how each category stands at a cutoff.
 import ./quota { is_near_share }
-import ./record { Record, count_in, parent_of }
+import ./record { Record, count_in, count_stopping_at, parent_of }
 
 // `size` and `parent_size` count the records in the whole order, and `count` and `parent_count`
 // those before the cutoff. The parent of an outermost category is the whole order.
@@ -17,7 +17,7 @@ pub fn Balance.share(self) -> F64 { F64(@parent_count * @size) / F64(@parent_siz
 
 // Says whether the count is less than one record away from the share, with no rounding.
 pub fn Balance.is_within_one(self) -> Bool {
-  claim result == is_near_share(@count, @size, @parent_count, @parent_size)
+  claim result == @is_near_share()
 
   (@count * @parent_size - @parent_count * @size).abs() < @parent_size
 }
@@ -100,4 +100,35 @@ spec fn Balance.is_true_of(self, order: [Record], cutoff: Int) -> Bool {
     and @size == count_in(order, @category)
     and @parent_count == count_in(order[..cutoff], parent_of(@category))
     and @parent_size == count_in(order, parent_of(@category))
+}
+
+pub spec fn Balance.is_near_share(self) -> Bool {
+  is_near_share(@count, @size, @parent_count, @parent_size)
+}
+
+// Whether no category, and no parent's own records, are a whole record from their share.
+pub spec fn is_all_well(order: [Record], cutoff: Int) -> Bool {
+  0 <= cutoff <= order.size and every category: List<Text> {
+    has_share(order[..cutoff], order, category) and has_own_share(order[..cutoff], order, category)
+  }
+}
+
+spec fn has_share(sample: [Record], order: [Record], category: [Text]) -> Bool {
+  count_in(order, category) == 0
+    or is_near_share(
+      count_in(sample, category),
+      count_in(order, category),
+      count_in(sample, parent_of(category)),
+      count_in(order, parent_of(category)),
+    )
+}
+
+spec fn has_own_share(sample: [Record], order: [Record], parent: [Text]) -> Bool {
+  count_stopping_at(order, parent) == 0
+    or is_near_share(
+      count_stopping_at(sample, parent),
+      count_stopping_at(order, parent),
+      count_in(sample, parent),
+      count_in(order, parent),
+    )
 }
