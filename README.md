@@ -22,7 +22,8 @@ fn main() {
 
   order.revise(edit rng, add: [Record { id: "5", categories: ["West"] }])
   for row in order.balance_at(order.handed_out_count) {
-    Console.print("{row.category.join("/")}: {row.count}, for a share of {row.share()}")
+    mark = if row.stops_here { " (its own records)" } else { "" }
+    Console.print("{row.category.join("/")}{mark}: {row.count}, for a share of {row.share()}")
   }
 }
 ```
@@ -43,7 +44,8 @@ A call that's refused fails with a `Problem`, which names the id or the cutoff.
 ## What to know
 - **Save `rng` with the order,** as a field of the same JSON, and go on with it after `restore`. Revisions that each start from the same seed can make the same draws, and so pass over the same records every time.
 - **A revision can unbalance what's been handed out,** since it changes the shares. Within each parent, categories that are a whole record short then catch up as fast as they can between them, and those that are ahead wait.
-- **A balance that's back can go again.** Hand out two records, each alone in its category, and add new categories of 4 and 5 records. All are within one at cutoff 2, and no order could be at cutoff 3. So check `is_within_one()` at the cutoff where you stop. Records that stop at a parent have no row, so they can be far out while every row is within one. To see them, give them a category such as "No office".
+- **A balance that's back can go again.** Hand out two records, each alone in its category, and add new categories of 4 and 5 records. All are within one at cutoff 2, and no order could be at cutoff 3. So check `is_within_one()` at the cutoff where you stop.
+- **Records that stop at a parent have their own row in a balance,** if the parent also has children. It has the parent's path as its `category`, and `stops_here` is true. Its share is of the parent's count. It comes directly after the parent's row, before the children. The one for records with no categories has the path `[]`, and comes first.
 - **Small categories wait while others catch up,** since they're seldom a whole record short. If you withdraw all that's left of a category that has had a few records, that can last almost to the end.
 - **Added records get no priority within their category.** They're shuffled in with those that are waiting, so they're less likely to be reviewed than those that were there from the start. If that matters, make the batch a category.
 - **Records' chances aren't all equal.** Records with the same categories are shuffled evenly, and the timing of each category's turns is random too. In our trials a category's mean count at a cutoff was within about half a record of its share, and revisions that kept the balance made little difference, even after every record. That matters most for a category whose share is still under one record, beside a much larger one. Its records had from about 0.55 to 1.4 times a fair chance. With sizes 98, 1 and 1, each lone record is among the first 49 about 37% of the time.
@@ -61,7 +63,8 @@ These hold for any records, any depth of categories and any random numbers, for 
   - A category that has had a record from the remainder is less than one record above its share. If a sibling is a whole record short, it isn't above its share at all.
   - The parent's categories are all within one record of their shares, if any order of the remainder could have them so at the same count of the parent's records.
 - If an order is in balance at every cutoff, as a fresh one is, it still is after a revision that adds and withdraws nothing.
-- The balance at a cutoff lists each category that has records once, and no others. Each has its true counts and its parent's, and `is_within_one()` is exact.
+- The balance at a cutoff has one row for each category that has records, one marked row for each parent that has both records of its own and children, and no others. Each has its true counts and its parent's, and `is_within_one()` is exact.
+- If every row of a balance is within one, then no category, and no parent's own records, are a whole record from their share.
 - A restored order has just the two parts that it was given.
 
 ## What's only tested

@@ -116,12 +116,13 @@ pub fn Order.hand_out(edit self, count: Size) -> List<Record> {
 }
 
 // Returns how every category stands after the first `cutoff` records, whether or not they've been
-// handed out yet. The list is sorted by name, with each parent before its children.
+// handed out yet. The list is sorted by name, with each parent before its children. If a parent
+// also has records of its own, their row comes between, and is marked `stops_here`.
 pub fn Order.balance_at(self, cutoff: Int) -> List<Balance> fails Problem {
   claim succeeds == (0 <= cutoff <= @records.size)
   claim if succeeds { balance.is_true_report(result, @records, cutoff) }
 
-  // No category is listed twice.
+  // No row is listed twice.
   claim if succeeds { balance.lists_each_once(result) }
 
   // The rows are never all within one while some group of records is a whole record out.

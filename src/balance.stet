@@ -6,6 +6,11 @@ import ./record { Record, count_in, count_stopping_at, parent_of }
 // those before the cutoff. The parent of an outermost category is the whole order.
 pub data Balance {
   category: List<Text>,
+
+  // Marks the row for just the records that stop at `category`, and are in none of its children.
+  // Their parent is `category` itself, which is [] for the records that have no categories.
+  stops_here: Bool = false,
+
   count: Int,
   size: Int,
   parent_count: Int,
@@ -22,7 +27,8 @@ pub fn Balance.is_within_one(self) -> Bool {
   (@count * @parent_size - @parent_count * @size).abs() < @parent_size
 }
 
-// Returns the balance of every category, sorted by name, with each parent before its children.
+// Returns the rows sorted by name. Each parent comes before any row for the records that stop
+// there, and that comes before its children.
 pub fn at_cutoff(order: [Record], cutoff: Size) -> List<Balance> {
   require cutoff <= order.size
   claim is_true_report(result, order, cutoff)
@@ -30,31 +36,43 @@ pub fn at_cutoff(order: [Record], cutoff: Size) -> List<Balance> {
 
   sizes = tally(order)
   counts = tally(order[..cutoff])
+  own_sizes = tally_own(order)
+  own_counts = tally_own(order[..cutoff])
   var balances = List<Balance>()
   for category, size in sizes {
     invariant every balance in balances { balance.is_true_of(order, cutoff) }
-    invariant every listed, _ in sizes {
-      listed.is_empty()
-        or _rest.has(listed)
-        or any balance in balances { balance.category == listed }
-    }
-
     invariant every listed: List<Text> {
-      balances.count(balance => balance.category == listed) <= Int(not _rest.has(listed))
+      every stops_here: Bool {
+        rows_for(balances, listed, stops_here)
+          == Int(needs_row(order, listed, stops_here) and not _rest.has(listed))
+      }
     }
 
-    if category.is_empty() { continue }
-    parent = category[..category.size - 1]
-    balances.push(Balance {
-      category,
-      count: counts.get(category) else 0,
-      size,
-      parent_count: counts.get(parent) else 0,
-      parent_size: sizes[parent],
-    })
+    count = counts.get(category) else 0
+    if not category.is_empty() {
+      parent = category[..category.size - 1]
+      balances.push(Balance {
+        category,
+        count,
+        size,
+        parent_count: counts.get(parent) else 0,
+        parent_size: sizes[parent],
+      })
+    }
+
+    if own_sizes.get(category) is some(own_size) and own_size < size {
+      balances.push(Balance {
+        category,
+        stops_here: true,
+        count: own_counts.get(category) else 0,
+        size: own_size,
+        parent_count: count,
+        parent_size: size,
+      })
+    }
   }
 
-  balances.sort_by(balance => balance.category[..])
+  balances.sort_by(balance => (balance.category[..], balance.stops_here))
   balances
 }
 
@@ -79,27 +97,59 @@ fn tally(records: [Record]) -> Map<List<Text>, Int> {
   counts
 }
 
-// Whether just the categories that have records are listed, and all the counts are right.
+// Counts the records that stop at each category, where any do.
+fn tally_own(records: [Record]) -> Map<List<Text>, Int> {
+  claim every category: List<Text> {
+    (result.get(category) else 0) == count_stopping_at(records, category)
+  }
+
+  claim every _, count in result { count > 0 }
+
+  var counts = Map<List<Text>, Int>()
+  for record in records { counts.increment(record.categories) }
+  counts
+}
+
+// Whether just the rows that are needed are listed, and all the counts are right.
 pub spec fn is_true_report(balances: [Balance], order: [Record], cutoff: Int) -> Bool {
   (every balance in balances { balance.is_true_of(order, cutoff) }) and every category: List<Text> {
-    if category.size > 0 and count_in(order, category) > 0 {
-      any balance in balances { balance.category == category }
+    every stops_here: Bool {
+      needs_row(order, category, stops_here) == (rows_for(balances, category, stops_here) > 0)
     }
   }
 }
 
 pub spec fn lists_each_once(balances: [Balance]) -> Bool {
-  every category: List<Text> { balances.count(balance => balance.category == category) <= 1 }
+  every category: List<Text> {
+    every stops_here: Bool { rows_for(balances, category, stops_here) <= 1 }
+  }
+}
+
+// A category has a row if it has records. A parent, which may be the whole order, has a marked one
+// if it has both records of its own and children.
+spec fn needs_row(order: [Record], category: [Text], stops_here: Bool) -> Bool {
+  if stops_here {
+    0 < count_stopping_at(order, category) < count_in(order, category)
+  } else {
+    category.size > 0 and count_in(order, category) > 0
+  }
+}
+
+spec fn rows_for(balances: [Balance], category: [Text], stops_here: Bool) -> Int {
+  balances.count(balance => balance.category == category and balance.stops_here == stops_here)
 }
 
 spec fn Balance.is_true_of(self, order: [Record], cutoff: Int) -> Bool {
+  parent = if @stops_here { @category[..] } else { parent_of(@category) }
   0 <= cutoff <= order.size
-    and @category.size > 0
-    and @size > 0
-    and @count == count_in(order[..cutoff], @category)
-    and @size == count_in(order, @category)
-    and @parent_count == count_in(order[..cutoff], parent_of(@category))
-    and @parent_size == count_in(order, parent_of(@category))
+    and @count == @members(order[..cutoff])
+    and @size == @members(order)
+    and @parent_count == count_in(order[..cutoff], parent)
+    and @parent_size == count_in(order, parent)
+}
+
+spec fn Balance.members(self, records: [Record]) -> Int {
+  if @stops_here { count_stopping_at(records, @category) } else { count_in(records, @category) }
 }
 
 pub spec fn Balance.is_near_share(self) -> Bool {

@@ -1,4 +1,4 @@
-import ./samples { Place, batch, categories_of, members, records_at }
+import ./samples { Group, Place, batch, categories_of, members, records_at }
 
 test "an office's share is of its region's count" {
   order = batch("S", 2) + batch("N/York", 2) + batch("N/Leeds", 6)
@@ -15,19 +15,39 @@ test "exactly one record away isn't within one" {
   expect not at_cutoff(order, 2).any(balance => balance.is_within_one())
 }
 
-test "every category is listed once, with its true counts" (places: List<Place>, cut: u8) {
+fn has_children(order: [Record], parent: [Text]) -> Bool {
+  order.any(record => record.categories.size > parent.size and members([record], parent) == 1)
+}
+
+test "every row is listed once, with its true counts" (places: List<Place>, cut: u8) {
   order = records_at(places)
   cutoff = Int(cut) % (order.size + 1)
-  expected = categories_of(order).keys().sorted().map(category => {
-    parent = category[..category.size - 1]
-    Balance {
-      category,
-      count: members(order[..cutoff], category),
-      size: members(order, category),
-      parent_count: members(order[..cutoff], parent),
-      parent_size: members(order, parent),
+  var paths = categories_of(order), expected = List<Balance>()
+  paths.add([])
+  for category in paths.keys().sorted() {
+    if not category.is_empty() {
+      parent = category[..category.size - 1]
+      expected.push(Balance {
+        category,
+        count: members(order[..cutoff], category),
+        size: members(order, category),
+        parent_count: members(order[..cutoff], parent),
+        parent_size: members(order, parent),
+      })
     }
-  })
+
+    own = Group { parent: category, name: none }
+    if own.members(order) > 0 and has_children(order, category) {
+      expected.push(Balance {
+        category,
+        stops_here: true,
+        count: own.members(order[..cutoff]),
+        size: own.members(order),
+        parent_count: members(order[..cutoff], category),
+        parent_size: members(order, category),
+      })
+    }
+  }
 
   expect at_cutoff(order, cutoff) == expected
 }

@@ -1,14 +1,50 @@
 // The smaller rules in NOTES.md, and odd input.
 import random
 import /src/samples { batch, by_id, ids, is_proportionate }
-import /stopanywhere { Order, Problem, Record }
+import /stopanywhere { Balance, Order, Problem, Record }
 
 test "ids and names are compared byte for byte, and may be empty" {
   var rng = random.new(1)
   names: List<Text> = ["", "North", "North ", "e\u{301}", "north", "\u{e9}"]
   records = names.map(name => Record { id: name, categories: [name] })
   order = Order.new(records + [Record { id: "no category" }], edit rng)
-  expect order.balance_at(0).map(row => (row.category[0], row.size)) == names.map(name => (name, 1))
+  rows = order.balance_at(0)
+  expect rows[0].stops_here and rows[0].category.is_empty()
+  expect rows[1..].map(row => (row.category[0], row.size)) == names.map(name => (name, 1))
+}
+
+test "the records that stop at a parent are listed between it and its children" {
+  order = Order.restore(
+    [],
+    [
+      Record { id: "a" },
+      Record { id: "b", categories: ["North"] },
+      Record { id: "c", categories: ["North", ""] },
+      Record { id: "d", categories: ["North", "Leeds"] },
+      Record { id: "e", categories: ["South"] },
+    ],
+  )
+
+  expect order.balance_at(2) == [
+    Balance { category: [], stops_here: true, count: 1, size: 1, parent_count: 2, parent_size: 5 },
+    Balance { category: ["North"], count: 1, size: 3, parent_count: 2, parent_size: 5 },
+    Balance {
+      category: ["North"],
+      stops_here: true,
+      count: 1,
+      size: 1,
+      parent_count: 1,
+      parent_size: 3,
+    },
+    Balance { category: ["North", ""], count: 0, size: 1, parent_count: 1, parent_size: 3 },
+    Balance { category: ["North", "Leeds"], count: 0, size: 1, parent_count: 1, parent_size: 3 },
+    Balance { category: ["South"], count: 0, size: 1, parent_count: 2, parent_size: 5 },
+  ]
+}
+
+test "a balance has no rows if no record has a category" {
+  order = Order.restore([], [Record { id: "a" }, Record { id: "b" }, Record { id: "c" }])
+  expect order.balance_at(each(0..=3)) == []
 }
 
 test "an id that's withdrawn twice in one call is withdrawn once, and can be added again" {

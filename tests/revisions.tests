@@ -160,7 +160,20 @@ test "a balance shows that the records with no office are short" {
   expect share_of(no_office, order.records, 120) == (20, 20)
   rows = order.balance_at(120)
   expect rows.size == 42 and rows.filter(row => not row.is_within_one()) == [rows[1]]
+  expect rows.filter(row => row.stops_here) == [rows[1]]
   expect rows[..2].all(row => row.category == ["North"]) and rows[1].share() == 20.0
   expect rows[..2].map(row => (row.count, row.size, row.parent_count, row.parent_size))
     == [(120, 240, 120, 240), (0, 40, 120, 240)]
+}
+
+test "a late batch catches up if it has one more category" (seed: Int) {
+  var rng = random.new(seed)
+  var order = Order.new(batch("Leeds", 100), edit rng)
+  _ = order.hand_out(50)
+  order.revise(edit rng, add: batch("Leeds/Late", 100))
+  expect members(order.hand_out(50), ["Leeds", "Late"]) == 50
+  rows = order.balance_at(100)[1..]
+  expect rows.map(row => (row.category.join("/"), row.stops_here))
+    == [("Leeds", true), ("Leeds/Late", false)]
+  expect rows.all(row => row.count == 50 and row.size == 100 and row.share() == 50.0)
 }
