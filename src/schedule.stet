@@ -10,9 +10,10 @@ import ./slack { Slack }
 // Returns the index of the quota that gets each remaining turn, for a parent that has taken `start`
 // turns. A category with no records left needn't have a quota.
 //
-// Each category would like its turns evenly spaced. Its phase, from 0 to 1, says how far into each
-// space the turn should come. The balance doesn't depend on the phases.
-pub fn turns(quotas: [Quota], start: Size, phases: [F64]) -> List<Size> {
+// A turn goes where the plan says, if it may. Otherwise each category would like its turns evenly
+// spaced, and its phase, from 0 to 1, says how far into each space the turn should come. The
+// balance doesn't depend on the plan or the phases.
+pub fn turns(quotas: [Quota], start: Size, phases: [F64], plan: [Size] = []) -> List<Size> {
   require phases.size == quotas.size
   require quotas.sum(quota => quota.taken) <= start
 
@@ -29,6 +30,9 @@ pub fn turns(quotas: [Quota], start: Size, phases: [F64]) -> List<Size> {
     wastes_no_turn(result[..length], quotas, start + length, start + result.size)
   }
 
+  // A plan that keeps the balance is followed exactly, so its chances are the schedule's.
+  claim if is_balanced_plan(plan, quotas, start) { result == plan }
+
   total: Size = start + quotas.sum(quota => quota.left())
   var scheduler = Scheduler.new(quotas, start, total), chosen = List<Size>()
   for now in start..total {
@@ -42,8 +46,11 @@ pub fn turns(quotas: [Quota], start: Size, phases: [F64]) -> List<Size> {
       wastes_no_turn(chosen[..length], quotas, start + length, total)
     }
 
+    invariant if is_balanced_plan(plan, quotas, start) { chosen == plan[..chosen.size] }
+
     spec before = scheduler
-    index = scheduler.choose(phases)
+    proof plan_may_go_on(scheduler, quotas, chosen, plan, start)
+    index = scheduler.choose(phases, plan.get(chosen.size))
     scheduler.give_turn(index)
     chosen.push(index)
     prove is_after(scheduler.quotas, quotas, chosen)
@@ -79,12 +86,18 @@ fn Scheduler.new(quotas: [Quota], start: Size, total: Size) -> Scheduler {
   Scheduler { quotas, total, slack: Slack.new(start, spare_turns(quotas, start, total)) }
 }
 
-// Of the categories that may take the next turn, returns the one that wants it soonest.
-fn Scheduler.choose(self, phases: [F64]) -> Size {
+// Of the categories that may take the next turn, returns the planned one, or else the one that
+// wants it soonest.
+fn Scheduler.choose(self, phases: [F64], planned: Size?) -> Size {
   proved require @slack.now < @total and phases.size == @quotas.size
   claim result < @quotas.size and @may_take_turn(@quotas[result])
+  claim if planned is some(index) and index < @quotas.size and @may_take_turn(@quotas[index]) {
+    result == index
+  }
 
   tight = @slack.first_tight()
+  if planned is some(index) and @allows(@quotas[index], tight) { return index }
+
   var best: Size? = none, soonest = 0.0
   for index, quota in @quotas {
     // The search only comes up empty if no category may take the turn.
@@ -94,7 +107,7 @@ fn Scheduler.choose(self, phases: [F64]) -> Size {
       every earlier in 0..index { not @may_take_turn(@quotas[earlier]) }
     }
 
-    if quota.is_below_share(@slack.now + 1, @total) and quota.is_due_by(tight, @total) {
+    if @allows(quota, tight) {
       wanted = (F64(quota.taken) + phases[index]) / F64(quota.size)
       if best is none or wanted < soonest { (best, soonest) = (index, wanted) }
     }
@@ -103,6 +116,10 @@ fn Scheduler.choose(self, phases: [F64]) -> Size {
   // The other claims only cover calls that return. This step rules out the panic.
   prove best is not none by { someone_may_take_turn(self) }
   best else panic("some category can always take the next turn")
+}
+
+fn Scheduler.allows(self, quota: Quota, tight: Size) -> Bool {
+  quota.is_below_share(@slack.now + 1, @total) and quota.is_due_by(tight, @total)
 }
 
 fn Scheduler.give_turn(edit self, index: Size) {
@@ -188,6 +205,23 @@ pub spec fn is_fair(chosen: [Size], quotas: [Quota], total: Int) -> Bool {
       is_near_share(turns_of(chosen[..cutoff], index), quota.size, cutoff, total)
     }
   }
+}
+
+// Whether the plan gives out all the remaining turns, and each category is less than one turn away
+// from its share at every cutoff from `start` on.
+pub spec fn is_balanced_plan(plan: [Size], quotas: [Quota], start: Int) -> Bool {
+  plan.size == quotas.sum(quota => quota.left())
+    and (every turn in plan { turn < quotas.size })
+    and every length in 0..plan.size + 1 {
+      every index, quota in quotas {
+        is_near_share(
+          quota.taken + turns_of(plan[..length], index),
+          quota.size,
+          start + length,
+          start + plan.size,
+        )
+      }
+    }
 }
 
 // Whether each category that `chosen` gives a turn to still fits its share at this cutoff.

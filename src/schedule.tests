@@ -29,6 +29,11 @@ test "small categories that all want to be first can't crowd out a large one" {
   expect turns(fresh([3, 1, 1, 1]), 0, [0.9, 0.0, 0.0, 0.0]) == [1, 0, 2, 0, 3, 0]
 }
 
+test "a plan is followed, whatever the phases, but not out of balance" {
+  expect turns(fresh([4, 1, 1]), 0, [0.9, 0.0, 0.0], [0, 0, 2, 0, 1, 0]) == [0, 0, 2, 0, 1, 0]
+  expect turns(fresh([4, 1, 1]), 0, [0.9, 0.0, 0.0], [2, 1, 0, 0, 0, 0]) == [2, 0, 0, 0, 0, 1]
+}
+
 test "every prefix is balanced, whatever the phases" (categories: List<(Few, F64)>) {
   expect_balanced(
     categories.map(category => Int(category.0)),

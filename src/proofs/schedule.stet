@@ -1,5 +1,5 @@
-// Why some category can always take the next turn, why a fresh schedule stays in balance, and why
-// any other catches up.
+// Why some category can always take the next turn, why a fresh schedule stays in balance, why any
+// other catches up, and why a balanced plan is followed.
 part of schedule
 
 spec fn all_owed(quotas: [Quota], cutoff: Int, total: Int) -> Int {
@@ -126,4 +126,59 @@ proof fn nothing_is_wasted(scheduler: Scheduler, quotas: [Quota], chosen: [Size]
 
   (now, total) = (scheduler.slack.now, scheduler.total)
   prove if leaves_short(chosen, quotas, now, total) { all_owed(scheduler.quotas, now, total) > 0 }
+}
+
+// Turns that give each category all that it's owed are at least as many as are owed.
+proof fn owed_is_paid(quotas: [Quota], paid: [Size], cutoff: Int, total: Int) {
+  require every index, quota in quotas { quota.owed(cutoff, total) <= turns_of(paid, index) }
+  decreases quotas.size
+  claim all_owed(quotas, cutoff, total) <= paid.count(turn => turn < quotas.size)
+
+  if quotas.size > 0 {
+    last = quotas.size - 1
+    owed_is_paid(quotas[..last], paid, cutoff, total)
+    prove paid.count(turn => turn < quotas.size)
+      == paid.count(turn => turn < last) + turns_of(paid, last)
+  }
+}
+
+// If the plan's next turn weren't due by the tight cutoff, its later turns would pay all that's
+// owed by then, and so the cutoff wouldn't be tight.
+proof fn plan_may_go_on(
+  scheduler: Scheduler,
+  quotas: [Quota],
+  chosen: [Size],
+  plan: [Size],
+  start: Size,
+) {
+  require is_after(scheduler.quotas, quotas, chosen)
+  require start + chosen.size == scheduler.slack.now < scheduler.total
+  require scheduler.total == start + quotas.sum(quota => quota.left())
+  claim if is_balanced_plan(plan, quotas, start) and chosen == plan[..chosen.size] {
+    scheduler.may_take_turn(scheduler.quotas[plan[chosen.size]])
+  }
+
+  if is_balanced_plan(plan, quotas, start) and chosen == plan[..chosen.size] {
+    (at, tight, total) = (chosen.size, scheduler.slack.first_tight(), scheduler.total)
+    next = scheduler.quotas[plan[at]]
+    prove turns_of(plan[..at + 1], plan[at]) == turns_of(chosen, plan[at]) + 1
+    prove is_near_share(next.taken + 1, next.size, start + at + 1, total)
+    if (next.taken + 1) * total > tight * next.size {
+      later = plan[at + 1..tight - start]
+      prove every index, quota in scheduler.quotas {
+        quota.owed(tight, total) <= turns_of(later, index)
+      } by {
+        prove turns_of(plan[..tight - start], index)
+          == turns_of(chosen, index) + Int(plan[at] == index) + turns_of(later, index)
+        prove is_near_share(
+          quota.taken + Int(plan[at] == index) + turns_of(later, index),
+          quota.size,
+          tight,
+          total,
+        )
+      }
+
+      owed_is_paid(scheduler.quotas, later, tight, total)
+    }
+  }
 }
