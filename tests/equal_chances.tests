@@ -1,6 +1,6 @@
 // Until something has been handed out, every record has the same chance of every place.
 import random
-import /src/samples { batch, records_at }
+import /src/samples { Place, batch, records_at }
 import /stopanywhere { Order, Record }
 
 // Returns a fresh order, or if there are records to add, that order after they've been added.
@@ -58,4 +58,26 @@ test "each of twelve nested records is as often at each place, even if some were
   }
 
   expect counts.size == 144 and counts.all(count => 9_500 <= count <= 10_500)
+}
+
+type Few = Int where 1 <= it <= 8
+data Batch { place: Place, size: Few, is_added: Bool }
+type Batches = List<Batch> where it.size <= 5
+
+// Each count should be 400, with a standard deviation of under 20. A long search compares millions
+// of them, so this allows seven.
+test "every record is as often at each place, whatever the sizes, depth and listing" (
+  batches: Batches,
+) {
+  set_time_limit(120s)
+  var records = List<Record>(), add = List<Record>()
+  for number, Batch { place, size, is_added } in batches {
+    edit list = if is_added { add } else { records }
+    list += records_at(List.filled(size, place), "{number}-")
+  }
+
+  total = records.size + add.size
+  counts = count_places(records, add, 400 * total)
+  expect counts.size == total * total
+  for count in counts { expect (count - 400).abs() < 140 }
 }
