@@ -42,7 +42,8 @@ pub type Order { pub readonly records: List<Record>, pub readonly handed_out_cou
   // Nothing changes, moves or takes back a record that has been handed out.
   claim every method { (old self).handed_out().is_prefix_of(@handed_out()) }
 
-// Makes a fresh order. The same list of records and the same random numbers give the same order.
+// Makes a fresh order, in which every record has the same chance of every place. The same list of
+// records and the same random numbers give the same order.
 pub fn Order.new(records: [Record], edit rng: Rng) -> Order fails Problem {
   claim succeeds == has_distinct_ids(records)
   claim if fails { identical(rng, old rng) }

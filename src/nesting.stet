@@ -4,6 +4,7 @@ part proofs/nesting, proofs/levels, proofs/shares
 
 import random { Rng }
 import ./phases
+import ./plans
 import ./proportion {
   catches_up, count_named, has_short_group, inside, is_balanced, is_balanced_throughout,
   stays_balanced, wastes_no_record,
@@ -14,6 +15,9 @@ import ./schedule { is_fair, leaves_short, turns_of, wastes_no_turn }
 
 // One parent's records, by the name of their child. Those that stop at the parent have none.
 type Groups = Map<Text?, List<read Record>>
+
+// When a parent's waiting groups would like their turns. The phases decide if there's no plan.
+data Timing { plan: List<Size>, phases: List<F64> }
 
 // Returns the waiting records, in the order in which they should follow those that are done.
 pub fn arrange(done: [Record], waiting: [Record], edit rng: Rng) -> List<Record> {
@@ -108,7 +112,8 @@ fn arrange_below(
     )
   }
 
-  turns = schedule.turns(quotas, done.size, draw_phases(quotas, groups, done_groups, edit rng))
+  timing = draw_timing(quotas, groups, done_groups, edit rng)
+  turns = schedule.turns(quotas, done.size, timing.phases, timing.plan)
   order = interleave(queues, turns)
 
   proof merge_keeps_records(order, queues, turns, waiting, names, depth)
@@ -117,9 +122,9 @@ fn arrange_below(
   order
 }
 
-// Returns a phase for each group that's waiting. Those that have finished get no more turns, but
-// the turns that they had still say something about the others' phases.
-fn draw_phases(quotas: [Quota], waiting: Groups, done: Groups, edit rng: Rng) -> List<F64> {
+// Groups that have finished get no more turns, but the turns that they had still say something
+// about the others' timing.
+fn draw_timing(quotas: [Quota], waiting: Groups, done: Groups, edit rng: Rng) -> Timing {
   var names = waiting.keys(), all_quotas = copy quotas
   for name, group in done {
     if waiting.has(name) { continue }
@@ -131,7 +136,7 @@ fn draw_phases(quotas: [Quota], waiting: Groups, done: Groups, edit rng: Rng) ->
   leader = if done.keys().first() is some(name) { names.find(name) } else { none }
   var drawn = phases.draw(all_quotas, leader, edit rng)
   drawn.truncate(quotas.size)
-  drawn
+  Timing { plan: plans.draw(all_quotas, edit rng), phases: drawn }
 }
 
 fn shuffled(records: [read Record], edit rng: Rng) -> List<read Record> {

@@ -1,4 +1,4 @@
-// Draws the phases that say when each category would like its turns.
+// Draws the phases that say when each category would like its turns, for a parent with no plan.
 //
 // Always serving the nearest deadline would keep the balance too. But the only turn of a category
 // with one record is due last, so a reviewer who stopped early would never see such a record.
@@ -23,30 +23,12 @@ pub fn draw(quotas: [Quota], leader: Size?, edit rng: Rng) -> List<F64> {
   total: Size = quotas.sum(quota => quota.size)
   var phases = quotas.map(quota => draw_one(quota, start, total, edit rng))
 
-  if leader is some(index) {
-    // If a revision has upset the balance, no phases could have led to the turns that were taken.
-    if quotas.all(quota => behind(quota, start, total).abs() < 1.0) {
-      settle(edit phases, quotas, index, edit rng)
-    }
-  } else if total > 0 {
-    // Independent phases would favor large categories for the first turn. So it goes to the
-    // category of a record that's drawn at random.
-    phases[draw_leader(quotas, total, edit rng)] = 0.0
+  // If a revision has upset the balance, no phases could have led to the turns that were taken.
+  if leader is some(index) and quotas.all(quota => behind(quota, start, total).abs() < 1.0) {
+    settle(edit phases, quotas, index, edit rng)
   }
 
   phases
-}
-
-// Draws a quota by its size, as `Rng.weighted` would, but the same way in every release of Stet.
-fn draw_leader(quotas: [Quota], total: Size, edit rng: Rng) -> Size {
-  drawn = rng.float() * F64(total)
-  var passed = 0
-  for index, quota in quotas {
-    passed += quota.size
-    if drawn < F64(passed) { return index }
-  }
-
-  panic("the sizes add up to more than was drawn")
 }
 
 // Returns how many records the category is below its share.
@@ -62,7 +44,7 @@ fn draw_one(quota: Quota, start: Size, total: Size, edit rng: Rng) -> F64 {
   max(lag, 0.0) + (1.0 - lag.abs()) * rng.float()
 }
 
-// Makes the phases like those of a fresh order that began with the turns that were taken.
+// Makes the phases like those that would have led to the turns that were taken.
 //
 // `draw_one` restarts the clock partway between two turns, but a revision comes just after one.
 // That costs a small category up to half its chance of the next turn, which adds up over many
@@ -93,8 +75,8 @@ fn settle(edit phases: [F64], quotas: [Quota], leader: Size, edit rng: Rng) {
   }
 }
 
-// A fresh order's leader has phase 0. That can't be so if it would then have wanted another turn
-// before one that a sibling has had.
+// The leader has phase 0, since independent phases would favor large categories for the first turn.
+// That can't be so if it would then have wanted another turn before one that a sibling has had.
 fn fits_phase_zero(leader: Quota, quotas: [Quota]) -> Bool {
   quotas.all(quota => (quota.taken - 1) * leader.size < leader.taken * quota.size)
 }

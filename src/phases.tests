@@ -1,4 +1,5 @@
 import random
+import ./plans
 import ./schedule
 
 const runs = 4_000
@@ -9,7 +10,8 @@ fn redrawn_turns(sizes: [Int], redraws: [Int], edit rng: Rng) -> List<Size> {
     turns.truncate(start)
     var quotas = sizes.map(size => Quota { size, taken: 0 })
     for turn in turns { quotas[turn].taken += 1 }
-    turns += schedule.turns(quotas, start, draw(quotas, turns.first(), edit rng))
+    phases = draw(quotas, turns.first(), edit rng)
+    turns += schedule.turns(quotas, start, phases, plans.draw(quotas, edit rng))
   }
 
   turns
@@ -17,10 +19,10 @@ fn redrawn_turns(sizes: [Int], redraws: [Int], edit rng: Rng) -> List<Size> {
 
 // Returns how far a category's mean count gets from its share, at the worst cutoff. Each run draws
 // new phases at each of the cutoffs in `redraws`, as a revision does.
-fn worst_bias(sizes: [Int], redraws: [Int] = []) -> F64 {
+fn worst_bias(sizes: [Int], redraws: [Int] = [], run_count: Size = runs) -> F64 {
   total = sizes.sum()
   var rng = random.new(1), hits = sizes.map(_ => List.filled(total, 0))
-  for _ in 0..runs {
+  for _ in 0..run_count {
     turns = redrawn_turns(sizes, redraws, edit rng)
     for at, turn in turns { hits[turn][at] += 1 }
   }
@@ -28,7 +30,7 @@ fn worst_bias(sizes: [Int], redraws: [Int] = []) -> F64 {
   var worst = 0.0
   for index, size in sizes {
     for cutoff in 1..=total {
-      mean = F64(hits[index][..cutoff].sum()) / F64(runs)
+      mean = F64(hits[index][..cutoff].sum()) / F64(run_count)
       worst = max(worst, (mean - F64(cutoff * size) / F64(total)).abs())
     }
   }
@@ -40,13 +42,12 @@ fn worst_bias(sizes: [Int], redraws: [Int] = []) -> F64 {
 test "neither of two categories is favored" { expect worst_bias([each(2, 9), 1]) < 0.025 }
 
 test "categories of the same size aren't favored by where they're listed" {
-  expect worst_bias([2, 2, 2, 2]) < 0.025
+  expect worst_bias([2, 2, 2, 2], run_count: 4 * runs) < 0.025
 }
 
 // By nearest deadline, the last category here would be over 0.8 short.
-test "small categories aren't held back" { expect worst_bias([10, 5, 2, 1, 1, 1]) < 0.1 }
+test "small categories aren't held back" { expect worst_bias([10, 5, 2, 1, 1, 1]) < 0.032 }
 
-// The worst here is 0.11.
 test "a redraw doesn't rush the small categories" {
   expect worst_bias([10, 5, 2, 1, 1, 1], [10]) < 0.15
 }
@@ -59,34 +60,36 @@ fn bias_with_redraws(sizes: [Int], step: Int) -> F64 {
 const unbiased: List<List<Int>> = [[2, 1], [1, 9], [7, 3], [2, 2, 2, 2], [4, 4, 1, 4]]
 
 // This compares a few hundred means, so it allows four standard errors.
-test "where a fresh schedule has no bias, any number of redraws adds none" {
+test "where phases have no bias, any number of redraws adds none" {
   set_time_limit(120s)
   expect bias_with_redraws(each(unbiased), each(1, 2)) < 0.032
 }
 
-test "where it has some, redraws don't pile it up" {
+test "where they have some, redraws don't pile it up" {
   set_time_limit(120s)
   expect bias_with_redraws([10, 5, 2, 1, 1, 1], each(1, 3)) < 0.12
 }
 
-// The lone records can't both be in the first half. If both want to be, one has to wait, so each is
-// about 0.12 short at halfway. README.md warns of this.
-test "lone records beside one large category lean no further than we say" {
+// The lone records can't both be in the first half. If their phases want them to be, one has to
+// wait, so each is about 0.12 short at halfway. README.md warns of this.
+test "lone records beside one large category lean only by phases, and no further than we say" {
   set_time_limit(120s)
-  expect worst_bias([98, 1, 1]) < 0.27
+  expect worst_bias([98, 1, 1]) < 0.032
+  expect worst_bias([98, 1, 1], [1]) < 0.27
 }
 
-test "many lone records move the large category by less than half a record" {
+test "many lone records move the large category only by phases, and by less than half a record" {
   set_time_limit(120s)
-  expect worst_bias([380] + List.filled(20, 1)) < 0.45
+  expect worst_bias([380] + List.filled(20, 1)) < 0.032
+  expect worst_bias([380] + List.filled(20, 1), [1]) < 0.45
 }
 
-// It has 0.63 of it, since the large category can't spare both of the others an early turn.
-test "a lone record beside a middling and a large category has over half its fair chance" {
+// It has 0.64 of it, since the large category can't spare both of the others an early turn.
+test "by phases, a lone record beside a middling and a large category has over half its chance" {
   set_time_limit(120s)
   var rng = random.new(1), hits = 0
   for _ in 0..runs {
-    hits += Int(redrawn_turns([1, 5, 100], [], edit rng)[..17].has(0))
+    hits += Int(redrawn_turns([1, 5, 100], [1], edit rng)[..17].has(0))
   }
 
   expect F64(hits) / F64(runs) > 0.5 * 17.0 / 106.0
