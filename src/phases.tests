@@ -4,14 +4,18 @@ import ./schedule
 
 const runs = 4_000
 
-fn redrawn_turns(sizes: [Int], redraws: [Int], edit rng: Rng) -> List<Size> {
+// A revision only goes by its phases if it finds no plan, so both ways have to pass these tests.
+type Redraw = by_phases | by_plan_if_found
+
+fn redrawn_turns(sizes: [Int], redraws: [Int], how: Redraw, edit rng: Rng) -> List<Size> {
   var turns = List<Size>()
   for start in [0] + redraws {
     turns.truncate(start)
     var quotas = sizes.map(size => Quota { size, taken: 0 })
     for turn in turns { quotas[turn].taken += 1 }
     phases = draw(quotas, turns.first(), edit rng)
-    turns += schedule.turns(quotas, start, phases, plans.draw(quotas, edit rng))
+    plan = if start > 0 and how is :by_phases { [] } else { plans.draw(quotas, edit rng) }
+    turns += schedule.turns(quotas, start, phases, plan)
   }
 
   turns
@@ -21,9 +25,10 @@ fn redrawn_turns(sizes: [Int], redraws: [Int], edit rng: Rng) -> List<Size> {
 // new phases at each of the cutoffs in `redraws`, as a revision does.
 fn worst_bias(sizes: [Int], redraws: [Int] = [], run_count: Size = runs) -> F64 {
   total = sizes.sum()
+  how: Redraw = if redraws.is_empty() { :by_plan_if_found } else { each(Redraw.all) }
   var rng = random.new(1), hits = sizes.map(_ => List.filled(total, 0))
   for _ in 0..run_count {
-    turns = redrawn_turns(sizes, redraws, edit rng)
+    turns = redrawn_turns(sizes, redraws, how, edit rng)
     for at, turn in turns { hits[turn][at] += 1 }
   }
 
@@ -72,24 +77,26 @@ test "where they have some, redraws don't pile it up" {
 
 // The lone records can't both be in the first half. If their phases want them to be, one has to
 // wait, so each is about 0.12 short at halfway. README.md warns of this.
-test "lone records beside one large category lean only by phases, and no further than we say" {
+test "lone records beside one large category lean no further than we say" {
   set_time_limit(120s)
   expect worst_bias([98, 1, 1]) < 0.032
   expect worst_bias([98, 1, 1], [1]) < 0.27
 }
 
-test "many lone records move the large category only by phases, and by less than half a record" {
+test "many lone records move the large category by less than half a record" {
   set_time_limit(120s)
   expect worst_bias([380] + List.filled(20, 1)) < 0.032
   expect worst_bias([380] + List.filled(20, 1), [1]) < 0.45
 }
 
-// It has 0.64 of it, since the large category can't spare both of the others an early turn.
-test "by phases, a lone record beside a middling and a large category has over half its chance" {
+// By phases it has 0.64 of it, since the large category can't spare both of the others an early
+// turn.
+test "a lone record beside a middling and a large category has over half its fair chance" {
   set_time_limit(120s)
+  how = each(Redraw.all)
   var rng = random.new(1), hits = 0
   for _ in 0..runs {
-    hits += Int(redrawn_turns([1, 5, 100], [1], edit rng)[..17].has(0))
+    hits += Int(redrawn_turns([1, 5, 100], [1], how, edit rng)[..17].has(0))
   }
 
   expect F64(hits) / F64(runs) > 0.5 * 17.0 / 106.0

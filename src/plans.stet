@@ -7,26 +7,60 @@ import random { Rng }
 import ./lottery
 import ./quota { Quota }
 
-// The indexes of the quotas that have one size.
-type Pool = List<Size>
+// With more pools than this, a draw seldom agrees with the turns that were taken. These two bound
+// what a revision spends on looking for one that does.
+const most_pools = 8
+const most_draws = 50
 
-// Returns the index of the quota that gets each turn, or no plan at all if any turn has been taken.
+// `members` are the indexes of the quotas that have one size, and `quota` is their sum.
+data Pool { members: List<Size>, quota: Quota }
+
+// Returns the index of the quota that gets each remaining turn. The quotas have to include those
+// with no records left.
+//
+// The plan is the rest of a fresh schedule whose first turns gave each pool the count that it has.
+// So a redraw leaves the chances as they were. The result is empty if no such schedule is found,
+// which can only happen once a turn has been taken.
 pub fn draw(quotas: [Quota], edit rng: Rng) -> List<Size> {
-  if quotas.any(quota => quota.taken > 0) { return [] }
+  start: Size = quotas.sum(quota => quota.taken)
+  total: Size = quotas.sum(quota => quota.size)
+  pools = pools_of(quotas)
+  if start > 0 and pools.size > most_pools { return [] }
 
-  indexes = List<Size>.filled_by(quotas.size, index => index)
-  pools = indexes.group_by(index => quotas[index].size).values()
-  sizes = pools.map(pool => Size(pool.sum(index => quotas[index].size)))
-  turns = lottery.draw(sizes, (wins, tries) => rng.below(tries) < wins)
-  var rounds = pools.map(pool => draw_rounds(pool, quotas, edit rng))
-  turns.map(pool => rounds[pool].pop() else panic("a pool has a record for each of its turns"))
+  // No fresh schedule is ever out of balance.
+  if not quotas.all(quota => quota.is_within_one(start, total)) { return [] }
+  if not pools.all(pool => pool.quota.is_within_one(start, total)) { return [] }
+
+  sizes = pools.map(pool => pool.quota.size)
+  for _ in 0..most_draws {
+    turns = lottery.draw(sizes, (wins, tries) => rng.below(tries) < wins)
+    if agrees_with(turns[..start], pools) {
+      var rounds = pools.map(pool => draw_rounds(pool.members, quotas, edit rng))
+      return turns[start..].map(pool => rounds[pool].pop() else panic("each turn has a record"))
+    }
+  }
+
+  []
 }
 
-// Returns the member that gets each of the pool's turns, from the last turn to the first.
-fn draw_rounds(pool: Pool, quotas: [Quota], edit rng: Rng) -> List<Size> {
+fn pools_of(quotas: [Quota]) -> List<Pool> {
+  indexes = List<Size>.filled_by(quotas.size, index => index)
+  by_size = indexes.group_by(index => quotas[index].size)
+  by_size.map((size, members) => {
+    taken = members.sum(index => quotas[index].taken)
+    Pool { members, quota: Quota { size: size * members.size, taken } }
+  })
+}
+
+fn agrees_with(turns: [Size], pools: [Pool]) -> Bool {
+  every index, pool in pools { turns.count(turn => turn == index) == pool.quota.taken }
+}
+
+// Returns the member that gets each of a pool's remaining turns, from the last turn to the first.
+fn draw_rounds(members: [Size], quotas: [Quota], edit rng: Rng) -> List<Size> {
   var turns = List<Size>()
-  for _ in 0..quotas[pool[0]].size {
-    var round = copy pool
+  for number in reverse 0..quotas[members[0]].size {
+    var round = members.filter(index => quotas[index].taken <= number)
     rng.shuffle(edit round)
     turns.append(round)
   }

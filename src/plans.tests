@@ -20,3 +20,17 @@ test "nor from one for ten thousand records, in categories of 140 sizes" {
   var rng = random.new(1)
   expect_followed(quotas, draw(quotas, edit rng))
 }
+
+test "nor from one that goes on from turns that were taken" (sizes: List<Few>, cut: u8, seed: Int) {
+  var rng = random.new(seed), quotas = sizes.map(size => Quota { size, taken: 0 })
+  fresh = draw(quotas, edit rng)
+  for turn in fresh[..Int(cut) % (fresh.size + 1)] { quotas[turn].taken += 1 }
+  plan = draw(quotas, edit rng)
+  if not plan.is_empty() { expect_followed(quotas, plan) }
+}
+
+test "there's no plan for categories that have to catch up, even if their pool needn't" {
+  var rng = random.new(1)
+  expect draw([Quota { size: 4, taken: 2 }, Quota { size: 4, taken: 0 }], edit rng) == []
+  expect draw([Quota { size: 4, taken: 1 }, Quota { size: 4, taken: 0 }], edit rng).first() == 1
+}

@@ -18,6 +18,10 @@ pub fn Quota.is_due_by(self, cutoff: Size, total: Size) -> Bool {
   (@taken + 1) * total <= cutoff * @size
 }
 
+pub fn Quota.is_within_one(self, cutoff: Size, total: Size) -> Bool {
+  (@taken * total - cutoff * @size).abs() < total
+}
+
 // Returns the first cutoff at which the category's share is at least `count`.
 pub fn Quota.deadline(self, count: Size, total: Size) -> Size {
   require count <= @size

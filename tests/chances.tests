@@ -82,7 +82,7 @@ test "a revision shuffles the added records in with those that were waiting" {
   expect seen.size == 16 and seen.all((_, count) => 430 < count < 570)
 }
 
-// A fresh order of these sizes has no bias.
+// These sizes have no bias, even if a revision goes by phases.
 const unbiased: List<List<Int>> = [[7, 3], [3, 1, 3, 3]]
 
 // This compares sixty chances, so it allows four standard deviations.
@@ -134,4 +134,23 @@ test "a record isn't rushed because its category had the first turn" {
   (first, north) = (batch("First", 2), batch("North", 38))
   waits = waits_after(["First"], first[..1] + north[..29], north[29..], add: first[1..])
   expect_fair_chance(waits, 2, 0.2)
+}
+
+// Their share is 47.5, and the standard error is 0.3. By phases alone they'd get about 35.
+test "rare kinds of case keep their share of fifty offices through a revision" {
+  set_time_limit(120s)
+  var records = List<Record>(), rare = 0
+  for office in 0..50 {
+    for size in [190, 4, 3, 2, 1] { records += batch("{office}/{size}", size) }
+  }
+
+  for seed in 0..30 {
+    var rng = random.new(seed)
+    var order = Order.new(records, edit rng)
+    _ = order.hand_out(100)
+    revise(edit order, :replace_one, edit rng)
+    rare += order.records[..950].count(record => record.categories[1] != "190")
+  }
+
+  expect 46.3 < F64(rare) / 30.0 < 48.7
 }
