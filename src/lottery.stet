@@ -41,6 +41,8 @@ fn Stakes.new(sizes: [Size]) -> Stakes {
 // Each half is done apart from the other, and then they're joined. If the turns were just added in
 // order, a lone record's cycles would reach back to the start, and that would take quadratic time.
 fn Stakes.add_turns(edit self, from: Size, to: Size, toss: fn(Size, Size) -> Bool) {
+  decreases to - from
+
   if to - from <= 1 {
     for turn in from..to { @add_turn(turn, toss) }
     return

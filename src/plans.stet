@@ -7,9 +7,9 @@ import random { Rng }
 import ./lottery
 import ./quota { Quota }
 
-// With more pools than this, a draw seldom agrees with the turns that were taken. These two bound
-// what a revision spends on looking for one that does.
-const most_pools = 8
+// Each pool about halves the chance that a draw agrees with the turns that were taken. These two
+// bound what a revision spends on looking for one that does.
+const most_pools = 6
 const most_draws = 50
 
 // `members` are the indexes of the quotas that have one size, and `quota` is their sum.
