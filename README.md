@@ -32,7 +32,7 @@ demo/main.stet does the same with ten thousand records.
 
 | Call | What it does |
 |-|-|
-| `Order.new(records, edit rng)` | Makes a fresh order. Each record needs its own id. |
+| `Order.new(records, edit rng)` | Makes a fresh order, in which every record has the same chance of every place. Each record needs its own id. |
 | `next()`, `hand_out(count)` | Hands out the next record, or up to `count` of them. |
 | `records`, `handed_out()`, `remainder()` | The whole order, and its two parts. |
 | `balance_at(cutoff)` | Lists each category's `count`, `size`, `share()` and `is_within_one()` after that many records. |
@@ -47,10 +47,45 @@ A call that's refused fails with a `Problem`, which names the id or the cutoff.
 - **A balance that's back can go again.** Hand out two records, each alone in its category, and add new categories of 4 and 5 records. All are within one at cutoff 2, and no order could be at cutoff 3. So check `is_within_one()` at the cutoff where you stop.
 - **Records that stop at a parent have their own row in a balance,** if the parent also has children. It has the parent's path as its `category`, and `stops_here` is true. Its share is of the parent's count. It comes directly after the parent's row, before the children. The one for records with no categories has the path `[]`, and comes first.
 - **Small categories wait while others catch up,** since they're seldom a whole record short. If you withdraw all that's left of a category that has had a few records, that can last almost to the end.
-- **Added records get no priority within their category.** They're shuffled in with those that are waiting, so they're less likely to be reviewed than those that were there from the start. If that matters, make the batch a category.
-- **Records' chances aren't all equal.** Records with the same categories are shuffled evenly, and the timing of each category's turns is random too. In our trials a category's mean count at a cutoff was within about half a record of its share, and revisions that kept the balance made little difference, even after every record. That matters most for a category whose share is still under one record, beside a much larger one. Its records had from about 0.55 to 1.4 times a fair chance. With sizes 98, 1 and 1, each lone record is among the first 49 about 37% of the time.
-- **Time grows with a parent's records times its number of children.** Ten thousand records in 200 offices take about 15 ms, and a million in 2,000 offices up to 5 s. Ten thousand categories under one parent take 0.5 s, and a hundred thousand nearly a minute. A revision costs about as much as a fresh order.
+- **Added records get no priority within their category.** They're shuffled in with those that are waiting, so they're less likely to be reviewed than those that were there from the start. To make a late batch catch up, give it one more, innermost, category. If Leeds has 100 records and 50 are handed out, then after this the next 50 are all late ones:
+  ```stet
+  late = List.filled_by(100, at => Record { id: "late {at}", categories: ["Leeds", "Late"] })
+  order.revise(edit rng, add: late)
+  ```
 - **A balance grows with the square of the depth,** since each row has its whole path. One record with 6,000 levels makes a balance of over a gigabyte, and one with a million can't be ordered, as the stack runs out. So limit the depth of records that you don't trust.
+
+## How even the chances are
+**In a fresh order of n records, every record has a chance of 1 in n of being at each place,** whatever the sizes, depth and listing of the categories. The same goes for a revision that's made before anything has been handed out. The draw is in whole numbers, so it's as even as the random numbers are.
+
+**After a later revision, chances are only roughly equal.** That depends on how many different sizes a parent's children have, counting its own records as one child. With up to six, hardly any lean can be measured. With more, small categories beside a much larger one lean as the last two rows show. The table gives the furthest that a category's mean count got from its share, in records, at any cutoff. Each figure is from 20,000 runs (5,000 in the last row), so about 0.01 is noise. The revisions added and withdrew nothing.
+
+| Sizes of the children | Revised after the first record | Revised nine times along the way |
+|-|-|-|
+| 98, 1, 1 | 0.01 | 0.01 |
+| 190, 4, 3, 2, 1 | 0.02 | 0.01 |
+| 85, and 1 to 5 | 0.02 | 0.03 |
+| 172, and 1 to 7 | 0.29 | 0.28 |
+| 2,000, and 1 to 20 | 0.38 | 0.40 |
+
+In those two rows, a rare record had from about 0.7 to 1.3 times a fair chance of being in a prefix, and with other sizes we've seen about half. A lean adds up over parents of the same shape. Take 50 offices of 200 records, hand out 100, withdraw another 100 at random, and stop at 950. Over 300 seeds, offices like the second row gave 47.6 records of the rare kinds, for a share of 47.5. Offices like the fourth gave 128, for a share of 133.
+
+## How long it takes
+These are for an optimized build on one core. The offices are of uneven sizes.
+
+| Records | Shape | Fresh order | Revision, partway through |
+|-|-|-|-|
+| 10,000 | 10 regions of 20 offices | 0.03 s | 0.01 s |
+| 10,000 | 200 offices of 140 sizes, under one parent | 0.12 s | 0.01 s |
+| 10,000 | 33 regions of 6 offices, with six sizes at each level | 0.02 s | up to 0.4 s |
+| 300,000 | 20 regions of 100 offices | 3 s | 0.5 s |
+| 300,000 | The same, with six sizes at each level | 0.5 s | 3 s |
+| 300,000 | 774 offices under one parent, each of a different size | 16 s | 0.7 s |
+| 1,000,000 | 20 regions of 100 offices | 10 s | 2 s |
+| 1,000,000 | 1,413 offices under one parent, each of a different size | 2 minutes | 5 s |
+
+- **For a given number of offices, the slowest shape has them all under one parent, with no two the same size.** A fresh order's time grows with a parent's records times the number of different sizes among its children.
+- **It also grows, far more slowly, with the records times the number of children.** So for very many records, a category for each is slower still: 4 s for 100,000, and 40 s for 300,000. A revision that leaves so many out of balance can take over ten times as long.
+- **A revision may draw a parent up to fifty times** to keep its chances even, if its children have up to six sizes. So its time varies from seed to seed.
 
 ## What's proved
 These hold for any records, any depth of categories and any random numbers, for every call that returns.
@@ -68,7 +103,9 @@ These hold for any records, any depth of categories and any random numbers, for 
 - A restored order has just the two parts that it was given.
 
 ## What's only tested
-- That the order is random, and how even the chances are, both when it's fresh and over many revisions. That's measured for some chosen sizes of category.
+- That chances are equal in a fresh order. For small parents, tests work the chances out by following every way that the draw can go. For whole orders, they count over many seeds, for chosen and generated shapes.
+- How even the chances are after revisions, which is measured for some chosen sizes of category.
+- That 10,000 records in 200 offices take under a second, and 300,000 in 2,000 offices under a minute (test/speed.stet).
 - That a seed repeats its order.
 - That categories which are short catch up together, and not one after another.
 - That the memory for making or revising an order keeps in step with its records, however deep they are.

@@ -127,7 +127,7 @@ test "the balance can go again after it has held" {
 }
 
 // North stays ahead to the end, so South stays short, and Lone is never a whole record short. This
-// is an open question in NOTES.md.
+// is the exception to rule 6 in NOTES.md.
 test "catching up comes before a lone record's chance" {
   var rng = random.new(each(0..20))
   (north, south) = (batch("North", 20), batch("South", 20))
@@ -137,7 +137,7 @@ test "catching up comes before a lone record's chance" {
   expect_well_revised(order)
 }
 
-// The same open question. Small is ahead almost to the end, so one of the others stays short.
+// The same exception. Small is ahead almost to the end, so one of the others stays short.
 test "closing even a small category holds back a lone record" {
   var rng = random.new(each(0..10))
   (north, south, small) = (batch("North", 500), batch("South", 459), batch("Small", 40))
