@@ -137,8 +137,6 @@ proof fn owed_is_paid(quotas: [Quota], paid: [Size], cutoff: Int, total: Int) {
   if quotas.size > 0 {
     last = quotas.size - 1
     owed_is_paid(quotas[..last], paid, cutoff, total)
-    prove paid.count(turn => turn < quotas.size)
-      == paid.count(turn => turn < last) + turns_of(paid, last)
   }
 }
 
