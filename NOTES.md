@@ -1,7 +1,7 @@
 # Notes
 
 ## Open questions about the spec
-None.
+- Is a region with a count of 0 unrepresented in the whole order's row, if it's within one and has offices? In the ticket's case 5, West has no offices and isn't, since its part has findings. With offices, they could be read as a part that's left out "at any level". For now they aren't: a group whose count is 0 has no mean to work out, so it's split no further. Otherwise a fresh order, whose estimate leaves nothing out, would show unrepresented records.
 
 ## Rules that must always hold
 1. Every record I supply appears exactly once, until I withdraw it.
@@ -12,6 +12,9 @@ None.
 6. No record is held back because of where I listed it, or because its category is small, however often I revise. The only exception is that catching up (rule 7) comes before a small category's chance.
 7. After a revision, a parent's categories are out of balance only at a count of its records where no order of the remainder could balance them, and no record goes to a category that it would put above its share at a cutoff where a sibling is a whole record short.
 8. In a fresh order of n records, every record has a chance of 1 in n of being at each place, whatever the sizes, depth and listing of the categories. So it has after a revision that's made before anything has been handed out. After a later one, chances needn't be exactly equal.
+9. A report rests on every finding before the gap, and on none after it. The gap is the first handed-out record with no finding.
+10. Findings never affect the order, or what a revision draws, and no revision loses or changes one.
+11. In a fresh order, the whole order's estimates average the truth over seeds, at every cutoff above 0. Once every record has a finding, every estimate is the truth.
 
 ## Other rules
 - A record that has been handed out can't be withdrawn. The whole revision is refused, and the failure names the record.
@@ -26,3 +29,8 @@ None.
 - Naming an id twice in one withdrawal is the same as naming it once.
 - A cutoff below 0 or past the end of the order is refused. Handing out fewer than 0 records is the caller's mistake, and panics.
 - A restored order is taken as it was saved. Its ids are checked, and its balance isn't.
+- A finding is a whole number from -10^12 to 10^12, for a handed-out record, and a second replaces the first. An unknown id, a waiting record or an amount out of range is refused, checked in that order.
+- A record's intake is how many records had been handed out when it was last added or moved. One that's withdrawn and added again gets a new intake, even in the same category.
+- A report estimates each row by intake and then by category, and gives no upper limit if any group in that split isn't within one.
+- A whole save is refused for a repeated id, a finding that would be refused, or an intake below 0 or above the number of handed-out records before its record, checked in that order.
+- A record that has no intake in a save gets 0. An intake for an id that isn't in the order is refused as unknown.
