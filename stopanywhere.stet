@@ -35,12 +35,20 @@ pub Problem is Shown {
 }
 
 // The records in their order. The first `handed_out_count` of them have been handed out.
-pub type Order { pub readonly records: List<Record>, pub readonly handed_out_count: Size }
-  where handed_out_count <= records.size
+pub type Order {
+  pub readonly records: List<Record>,
+  pub readonly handed_out_count: Size,
+
+  // Where each id is in `records`.
+  positions: Map<Text, Size>,
+} where handed_out_count <= records.size
   // No id appears twice.
   claim has_distinct_ids(@records)
+  claim is_index_of(@positions, @records)
   // Nothing changes, moves or takes back a record that has been handed out.
   claim every method { (old self).handed_out().is_prefix_of(@handed_out()) }
+
+pub Order is Equal
 
 // Makes a fresh order, in which every record has the same chance of every place. The same list of
 // records and the same random numbers give the same order.
@@ -67,7 +75,8 @@ pub fn Order.new(records: [Record], edit rng: Rng) -> Order fails Problem {
   claim if succeeds { is_balanced_throughout(result.records) }
 
   check_ids(records)
-  Order { records: nesting.arrange([], records, edit rng), handed_out_count: 0 }
+  arranged = nesting.arrange([], records, edit rng)
+  Order { positions: positions_of(arranged), records: arranged, handed_out_count: 0 }
 }
 
 // Picks up an order from its saved `handed_out()` and `remainder()`, without reordering them.
@@ -80,8 +89,7 @@ pub fn Order.restore(handed_out: [Record], remainder: [Record]) -> Order fails P
   }
 
   records = handed_out + remainder
-  check_ids(records)
-  Order { records, handed_out_count: handed_out.size }
+  Order { positions: positions_of(records), records, handed_out_count: handed_out.size }
 }
 
 pub fn Order.handed_out(self) -> [Record] {
@@ -198,7 +206,9 @@ pub fn Order.revise(edit self, edit rng: Rng, add: [Record] = [], withdraw: [Tex
   waiting = @remainder_without(withdraw) + add
   check_ids(@handed_out() + waiting)
   remainder = nesting.arrange(@handed_out(), waiting, edit rng)
-  @records = @handed_out() + remainder
+  records = @handed_out() + remainder
+  @positions = positions_of(records)
+  @records = records
 }
 
 fn Order.remainder_without(self, ids: [Text]) -> List<Record> fails Problem {
@@ -207,34 +217,44 @@ fn Order.remainder_without(self, ids: [Text]) -> List<Record> fails Problem {
     result == @remainder().filter(record => not ids.has(record.id))
   }
 
-  known = ids_of(@records)
-  handed_out = ids_of(@handed_out())
   for id in ids {
     // Ignoring a mistyped id would leave the record that was meant in the order.
-    if not known.has(id) { fail :unknown_id(id) }
-    if handed_out.has(id) { fail :already_handed_out(id) }
+    if @position_of(id) < @handed_out_count { fail :already_handed_out(id) }
   }
 
   withdrawn = Set.of(ids)
   @remainder().filter(record => not withdrawn.has(record.id))
 }
 
-fn ids_of(records: [Record]) -> Set<Text> {
-  claim every id: Text { result.has(id) == has_id(records, id) }
-
-  Set.of(records.map(record => record.id))
+fn Order.position_of(self, id: Str) -> Size fails Problem {
+  @positions.get(id) else fail :unknown_id(id)
 }
 
-// A repeated id is refused, since it may be one record that would be reviewed twice.
 fn check_ids(records: [Record]) fails Problem {
   claim succeeds == has_distinct_ids(records)
 
-  var seen = Set<Text>()
-  for at, record in records {
-    invariant every id: Text { seen.has(id) == has_id(records[..at], id) }
+  _ = positions_of(records)
+}
 
-    if not seen.add(record.id) { fail :duplicate_id(record.id) }
+// A repeated id is refused, since it may be one record that would be reviewed twice.
+fn positions_of(records: [Record]) -> Map<Text, Size> fails Problem {
+  claim succeeds == has_distinct_ids(records)
+  claim if succeeds { is_index_of(result, records) }
+
+  var positions = Map<Text, Size>()
+  positions.reserve(records.size)
+  for at, record in records {
+    invariant is_index_of(positions, records[..at])
+
+    if positions.put(record.id, at) is not none { fail :duplicate_id(record.id) }
   }
+
+  positions
+}
+
+spec fn is_index_of(positions: Map<Text, Size>, records: [Record]) -> Bool {
+  (every at, record in records { positions.get(record.id) == at })
+    and every id, at in positions { at < records.size and records[at].id == id }
 }
 
 spec fn has_id(records: [Record], id: Text) -> Bool {
