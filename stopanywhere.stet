@@ -16,12 +16,19 @@ import ./src/record as record_types { keeps_own_share, keeps_share }
 pub type Record = record_types.Record
 pub type Balance = balance.Balance
 
+// The whole number by which a record is wrong. Any but 0 is an error.
+pub type Amount = Int where -1_000_000_000_000 <= it <= 1_000_000_000_000
+
+pub data Finding { id: Text, amount: Amount }
+
 // Why a call was refused, with the id or the cutoff that was at fault.
 pub type Problem =
   | duplicate_id(Text)
   | unknown_id(Text)
   | already_handed_out(Text)
   | cutoff_out_of_range(Int)
+  | not_handed_out(Text)
+  | amount_out_of_range(Text)
 
 pub Problem is Shown {
   fn text(self) -> Text {
@@ -30,6 +37,8 @@ pub Problem is Shown {
       :unknown_id(id) => "no record has the id \"{id}\""
       :already_handed_out(id) => "the record \"{id}\" has been handed out, so it can't be withdrawn"
       :cutoff_out_of_range(cutoff) => "the cutoff {cutoff} is outside the order"
+      :not_handed_out(id) => "the record \"{id}\" is waiting, so it can't have a finding"
+      :amount_out_of_range(id) => "the finding for \"{id}\" isn't from -10^12 to 10^12"
     }
   }
 }
@@ -41,12 +50,19 @@ pub type Order {
 
   // Where each id is in `records`.
   positions: Map<Text, Size>,
+
+  // The findings, by their records' ids.
+  amounts: Map<Text, Amount> = Map(),
 } where handed_out_count <= records.size
   // No id appears twice.
   claim has_distinct_ids(@records)
   claim is_index_of(@positions, @records)
+  // Only a record that has been handed out has a finding.
+  claim every id, _ in @amounts { @positions.get(id) is some(at) and at < @handed_out_count }
   // Nothing changes, moves or takes back a record that has been handed out.
   claim every method { (old self).handed_out().is_prefix_of(@handed_out()) }
+  // Nothing but recording one adds, changes or loses a finding.
+  claim every method except [record_finding] { identical(@amounts, old @amounts) }
 
 pub Order is Equal
 
@@ -141,6 +157,42 @@ pub fn Order.balance_at(self, cutoff: Int) -> List<Balance> fails Problem {
 
   if cutoff < 0 or cutoff > @records.size { fail :cutoff_out_of_range(cutoff) }
   balance.at_cutoff(@records, cutoff)
+}
+
+// Gives a record that has been handed out a finding, in place of any that it had.
+pub fn Order.record_finding(edit self, id: Str, amount: Int) fails Problem {
+  claim if not has_id(@records, id) {
+    fails :unknown_id(named) and named == id
+  } else if not has_id(@handed_out(), id) {
+    fails :not_handed_out(named) and named == id
+  } else if amount.abs() > 1_000_000_000_000 {
+    fails :amount_out_of_range(named) and named == id
+  } else {
+    succeeds and @finding_for(id) == amount
+  }
+
+  claim every other: Text {
+    other == id or @finding_for(other) == (old self).finding_for(other)
+  }
+
+  claim if fails { identical(self, old self) }
+
+  // Findings never affect the order.
+  claim identical(@records, old @records) and @handed_out_count == old @handed_out_count
+
+  if @position_of(id) >= @handed_out_count { fail :not_handed_out(id) }
+  @amounts[id] = Amount.of(amount) else fail :amount_out_of_range(id)
+}
+
+pub fn Order.finding_for(self, id: Str) -> Amount? { @amounts.get(id) }
+
+// Returns all the findings, in their records' order.
+pub fn Order.findings(self) -> List<Finding> {
+  claim every finding in result { @finding_for(finding.id) == finding.amount }
+  claim result.map(finding => finding.id)
+    == @handed_out().filter(record => @finding_for(record.id) is not none).map(record => record.id)
+
+  @handed_out().filter_map(record => Finding { id: record.id, amount: try @finding_for(record.id) })
 }
 
 // Withdraws the records with the given ids, adds the new ones, and draws the whole remainder again.

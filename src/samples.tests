@@ -24,6 +24,11 @@ pub fn batch(path: Str, count: Size) -> List<Record> {
   List.filled_by(count, at => Record { id: "{path}#{at}", categories })
 }
 
+// Returns a record with no categories for each letter, which is its id.
+pub fn lettered(letters: Str) -> List<Record> {
+  letters.char_list().map(letter => Record { id: "{letter}" })
+}
+
 pub fn ids(records: [Record]) -> List<Text> { records.map(record => record.id) }
 
 pub fn by_id(records: [Record]) -> List<Record> { records.sorted_by(record => record.id) }
