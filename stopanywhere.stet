@@ -53,12 +53,19 @@ pub type Order {
 
   // The findings, by their records' ids.
   amounts: Map<Text, Amount> = Map(),
+
+  // The intakes that are above 0, by their records' ids.
+  late_intakes: Map<Text, Size> = Map(),
 } where handed_out_count <= records.size
   // No id appears twice.
   claim has_distinct_ids(@records)
   claim is_index_of(@positions, @records)
   // Only a record that has been handed out has a finding.
   claim every id, _ in @amounts { @positions.get(id) is some(at) and at < @handed_out_count }
+  // No record came in after it was handed out.
+  claim every id, intake in @late_intakes {
+    @positions.get(id) is some(at) and 0 < intake <= min(at, @handed_out_count)
+  }
   // Nothing changes, moves or takes back a record that has been handed out.
   claim every method { (old self).handed_out().is_prefix_of(@handed_out()) }
   // Nothing but recording one adds, changes or loses a finding.
@@ -90,12 +97,16 @@ pub fn Order.new(records: [Record], edit rng: Rng) -> Order fails Problem {
   // This says both of those in the form that `revise` keeps.
   claim if succeeds { is_balanced_throughout(result.records) }
 
+  claim if succeeds { result.has_no_findings_or_late_records() }
+
   check_ids(records)
   arranged = nesting.arrange([], records, edit rng)
   Order { positions: positions_of(arranged), records: arranged, handed_out_count: 0 }
 }
 
-// Picks up an order from its saved `handed_out()` and `remainder()`, without reordering them.
+// Picks up an order from its saved `handed_out()` and `remainder()`, without reordering them. It
+// has no findings, and every intake is 0.
+//
 // Save the Rng with them. Revisions that each start from the same seed can pass over the same
 // records every time.
 pub fn Order.restore(handed_out: [Record], remainder: [Record]) -> Order fails Problem {
@@ -103,6 +114,8 @@ pub fn Order.restore(handed_out: [Record], remainder: [Record]) -> Order fails P
   claim if succeeds {
     result.handed_out() == handed_out and result.remainder() == remainder
   }
+
+  claim if succeeds { result.has_no_findings_or_late_records() }
 
   records = handed_out + remainder
   Order { positions: positions_of(records), records, handed_out_count: handed_out.size }
@@ -195,6 +208,15 @@ pub fn Order.findings(self) -> List<Finding> {
   @handed_out().filter_map(record => Finding { id: record.id, amount: try @finding_for(record.id) })
 }
 
+// Returns how many records had been handed out when this one was last added or moved, or none if no
+// record has the id.
+pub fn Order.intake_of(self, id: Str) -> Size? {
+  claim (result is not none) == has_id(@records, id)
+
+  if not @positions.has(id) { return none }
+  @late_intakes.get(id) else 0
+}
+
 // Withdraws the records with the given ids, adds the new ones, and draws the whole remainder again.
 // To move a waiting record to another category, withdraw it and add it in the same call.
 //
@@ -213,6 +235,14 @@ pub fn Order.revise(edit self, edit rng: Rng, add: [Record] = [], withdraw: [Tex
 
   // The remainder has just the records that were asked for, or else nothing has changed.
   claim if succeeds { is_permutation(@remainder(), wanted) } else { identical(self, old self) }
+
+  // The records that are added or moved get a new intake, and the others keep theirs.
+  claim if succeeds {
+    every record in @records {
+      @intake_of(record.id)
+        == if has_id(add, record.id) { @handed_out_count } else { (old self).intake_of(record.id) }
+    }
+  }
 
   // An auditor needn't repeat the calls that were refused.
   claim if fails { identical(rng, old rng) }
@@ -261,6 +291,10 @@ pub fn Order.revise(edit self, edit rng: Rng, add: [Record] = [], withdraw: [Tex
   records = @handed_out() + remainder
   @positions = positions_of(records)
   @records = records
+  for id in withdraw { @late_intakes.swap_remove(id) }
+  if @handed_out_count > 0 {
+    for record in add { @late_intakes[record.id] = @handed_out_count }
+  }
 }
 
 fn Order.remainder_without(self, ids: [Text]) -> List<Record> fails Problem {
@@ -321,4 +355,10 @@ pub spec fn has_distinct_ids(records: [Record]) -> Bool {
 
 pub spec fn Order.can_withdraw(self, ids: [Text]) -> Bool {
   every id in ids { has_id(@records, id) and not has_id(@handed_out(), id) }
+}
+
+pub spec fn Order.has_no_findings_or_late_records(self) -> Bool {
+  every record in @records {
+    @finding_for(record.id) is none and @intake_of(record.id) == 0
+  }
 }
