@@ -7,6 +7,7 @@
 
 pub module
 
+import json { Json }
 import random { Rng }
 import ./src/balance
 import ./src/nesting
@@ -21,6 +22,17 @@ pub type Amount = Int where -1_000_000_000_000 <= it <= 1_000_000_000_000
 
 pub data Finding { id: Text, amount: Amount }
 
+// A whole order, as it's written in JSON. `findings` and `intakes` go by their records' ids, and a
+// record that isn't in `intakes` has an intake of 0. They're checked when the order is restored.
+pub data SavedOrder {
+  handed_out: List<Record>,
+  remainder: List<Record>,
+  findings: Map<Text, Int> = Map(),
+  intakes: Map<Text, Int> = Map(),
+}
+
+pub SavedOrder is Json { is_saved = true }
+
 // Why a call was refused, with the id or the cutoff that was at fault.
 pub type Problem =
   | duplicate_id(Text)
@@ -29,6 +41,7 @@ pub type Problem =
   | cutoff_out_of_range(Int)
   | not_handed_out(Text)
   | amount_out_of_range(Text)
+  | intake_out_of_range(Text)
 
 pub Problem is Shown {
   fn text(self) -> Text {
@@ -39,6 +52,7 @@ pub Problem is Shown {
       :cutoff_out_of_range(cutoff) => "the cutoff {cutoff} is outside the order"
       :not_handed_out(id) => "the record \"{id}\" is waiting, so it can't have a finding"
       :amount_out_of_range(id) => "the finding for \"{id}\" isn't from -10^12 to 10^12"
+      :intake_out_of_range(id) => "the record \"{id}\" has an intake that it couldn't have had"
     }
   }
 }
@@ -119,6 +133,34 @@ pub fn Order.restore(handed_out: [Record], remainder: [Record]) -> Order fails P
 
   records = handed_out + remainder
   Order { positions: positions_of(records), records, handed_out_count: handed_out.size }
+}
+
+// Returns all that there is to the order. Save the Rng with it, as for `restore`.
+pub fn Order.save(self) -> SavedOrder {
+  claim result.is_sound() and result.describes(self)
+
+  SavedOrder {
+    handed_out: @handed_out(),
+    remainder: @remainder(),
+    findings: Map.of_pairs(@amounts.map((id, amount) => (id, Int(amount)))),
+    intakes: Map.of_pairs(@late_intakes.map((id, intake) => (id, Int(intake)))),
+  }
+}
+
+// Picks up an order from what `save` returned, with its findings and intakes.
+pub fn Order.restore_whole(saved: SavedOrder) -> Order fails Problem {
+  claim succeeds == saved.is_sound()
+  claim if succeeds { saved.describes(result) }
+
+  var order = Order.restore(saved.handed_out, saved.remainder)
+  for id, amount in saved.findings { order.record_finding(id, amount) }
+  for id, intake in saved.intakes {
+    handed_out_before = min(order.position_of(id), order.handed_out_count)
+    if intake < 0 or intake > handed_out_before { fail :intake_out_of_range(id) }
+    if intake > 0 { order.late_intakes[id] = intake }
+  }
+
+  order
 }
 
 pub fn Order.handed_out(self) -> [Record] {
@@ -361,4 +403,25 @@ pub spec fn Order.has_no_findings_or_late_records(self) -> Bool {
   every record in @records {
     @finding_for(record.id) is none and @intake_of(record.id) == 0
   }
+}
+
+// Whether no id is repeated, no finding would be refused, and every intake could have happened.
+pub spec fn SavedOrder.is_sound(self) -> Bool {
+  records = @handed_out + @remainder
+  has_distinct_ids(records)
+    and (every id, amount in @findings {
+      has_id(@handed_out, id) and amount.abs() <= 1_000_000_000_000
+    })
+    and every id, intake in @intakes {
+      any at, record in records { record.id == id and 0 <= intake <= min(at, @handed_out.size) }
+    }
+}
+
+pub spec fn SavedOrder.describes(self, order: Order) -> Bool {
+  order.handed_out() == @handed_out
+    and order.remainder() == @remainder
+    and every record in order.records {
+      order.finding_for(record.id) == @findings.get(record.id)
+        and order.intake_of(record.id) == (@intakes.get(record.id) else 0)
+    }
 }
