@@ -13,9 +13,12 @@ import ./src/balance
 import ./src/nesting
 import ./src/proportion { catches_up, inside, is_balanced_throughout, is_balanced_where_possible }
 import ./src/record as record_types { keeps_own_share, keeps_share }
+import ./src/report
 
 pub type Record = record_types.Record
 pub type Balance = balance.Balance
+pub type Report = report.Report
+pub type ReportRow = report.ReportRow
 
 // The whole number by which a record is wrong. Any but 0 is an error.
 pub type Amount = Int where -1_000_000_000_000 <= it <= 1_000_000_000_000
@@ -257,6 +260,20 @@ pub fn Order.intake_of(self, id: Str) -> Size? {
 
   if not @positions.has(id) { return none }
   @late_intakes.get(id) else 0
+}
+
+// Estimates the whole order, and each row of its balance, from the unbroken run of findings from
+// the top. Later ones are left out, since hard files get finished last, and often hold the errors.
+pub fn Order.report(self) -> Report {
+  var run = List<Int>()
+  for record in @handed_out() { run.push(@finding_for(record.id) else break) }
+
+  intakes = @records.map(record => @late_intakes.get(record.id) else 0)
+  Report {
+    cutoff: run.size,
+    gap: @handed_out().get(run.size),
+    rows: report.rows(@records, intakes, run),
+  }
 }
 
 // Withdraws the records with the given ids, adds the new ones, and draws the whole remainder again.
