@@ -1,0 +1,171 @@
+// Compares findings, intakes and reports with a slow model, written from the owner's words.
+import json
+import random
+import /src/limit
+import /src/samples { Place, ids, records_at }
+import /stopanywhere { Finding, Order, Record, ReportRow, SavedOrder }
+
+// `labels` has what's left to split the record by: its intake, and then its categories.
+data Item { labels: List<Text>, finding: Int? }
+
+fn count_of(group: [Item]) -> Int { group.count(item => item.finding is not none) }
+
+fn subgroups_of(group: [Item]) -> List<List<Item>> {
+  if group.all(item => item.labels.is_empty()) { return [] }
+  Set.of(group.map(item => copy item.labels.first_items(1))).map(label => {
+    group
+      .filter(item => item.labels.first_items(1) == label)
+      .map(item => Item { ..item, labels: item.labels[label.size..] })
+  })
+}
+
+fn is_within_one(subgroup: [Item], group: [Item]) -> Bool {
+  share = F64(count_of(group) * subgroup.size) / F64(group.size)
+  (F64(count_of(subgroup)) - share).abs() < 1.0
+}
+
+fn parts_of(group: [Item]) -> List<List<List<Item>>> {
+  subgroups = subgroups_of(group)
+  var parts: List<List<List<Item>>> = [subgroups.filter(each => is_within_one(each, group))]
+  for subgroup in subgroups {
+    if not is_within_one(subgroup, group) { parts.push([subgroup]) }
+  }
+
+  parts
+}
+
+fn mean(group: [Item]) -> F64 {
+  if subgroups_of(group).is_empty() {
+    return F64(group.filter_map(item => item.finding).sum()) / F64(count_of(group))
+  }
+
+  var sum = 0.0, size = 0
+  for part in parts_of(group) {
+    count = part.sum(subgroup => count_of(subgroup))
+    if count == 0 { continue }
+    counted = part.filter(subgroup => count_of(subgroup) > 0)
+    part_mean = counted.sum(subgroup => F64(count_of(subgroup)) * mean(subgroup)) / F64(count)
+    sum += part_mean * F64(part.sum(subgroup => subgroup.size))
+    size += part.sum(subgroup => subgroup.size)
+  }
+
+  sum / F64(size)
+}
+
+fn unrepresented(group: [Item]) -> Int {
+  parts_of(group).sum(part => {
+    counted = part.filter(subgroup => count_of(subgroup) > 0)
+    if counted.is_empty() {
+      part.sum(subgroup => subgroup.size)
+    } else {
+      counted.sum(subgroup => unrepresented(subgroup))
+    }
+  })
+}
+
+fn is_all_within_one(group: [Item]) -> Bool {
+  subgroups_of(group).all(each => is_within_one(each, group) and is_all_within_one(each))
+}
+
+fn expect_row(row: ReportRow, items: [Item]) {
+  findings = items.filter_map(item => item.finding)
+  errors = findings.count(amount => amount != 0)
+  expect (row.size, row.count, row.errors) == (items.size, findings.size, errors)
+  expect row.total == findings.sum()
+  if findings.is_empty() {
+    expect row.estimated_total is none and row.estimated_errors is none and row.upper_limit is none
+    expect row.unrepresented == items.size
+    return
+  }
+
+  as_ones = items.map(item => Item { ..item, finding: item.finding.map(each => Int(each != 0)) })
+  size = F64(items.size)
+  expect row.estimated_total is some(estimate) and estimate.is_near(mean(items) * size, 1e-8)
+  expect row.estimated_errors is some(estimate) and estimate.is_near(mean(as_ones) * size, 1e-10)
+  expect row.unrepresented == unrepresented(items)
+  if is_all_within_one(items) {
+    // src/limit.tests has the model for this.
+    expect row.upper_limit == limit.upper(items.size, findings.size, errors)
+  } else {
+    expect row.upper_limit is none
+  }
+}
+
+data Model { findings: Map<Text, Int> = Map(), intakes: Map<Text, Int> = Map() }
+
+fn Model.expect_same(self, order: Order) {
+  expect order.records.all(record => order.intake_of(record.id) == @intakes[record.id])
+  expect order.findings()
+    == ids(order.records).filter_map(id => Finding { id, amount: try @findings.get(id) })
+
+  report = order.report()
+  gap = order.handed_out().find_where(record => not @findings.has(record.id))
+  cutoff = gap else order.handed_out_count
+  expect report.cutoff == cutoff and report.gap == gap.map(at => order.records[at])
+  expect report.rows[0].category.is_empty() and not report.rows[0].stops_here
+  expect report.rows[1..].map(row => (row.category, row.stops_here))
+    == order.balance_at(cutoff).map(row => (row.category, row.stops_here))
+
+  for row in report.rows {
+    var items = List<Item>()
+    for at, record in order.records {
+      if record.categories.first_items(row.category.size) != row.category { continue }
+      if row.stops_here and record.categories != row.category { continue }
+      intake: List<Text> = ["{@intakes[record.id]}"]
+      items.push(Item {
+        labels: intake + record.categories[row.category.size..],
+        finding: if at < cutoff { @findings[record.id] } else { none },
+      })
+    }
+
+    expect_row(row, items)
+  }
+}
+
+type Few = Int where 1 <= it <= 12
+type Batches = List<(Place, Few)> where it.size <= 5
+type Picks = List<u8> where it.size <= 8
+
+fn records_in(batches: Batches, prefix: Str) -> List<Record> {
+  records_at(batches.flat_map(((place, size)) => List.filled(size, place)), prefix)
+}
+
+// `review` hands records out, and then gives a finding to every handed-out record that has none.
+type Step = review(Few) | hand_out | find(u8, i8) | revise(Batches, Picks) | move(u8, Place) | save
+type Steps = List<Step> where it.size <= 12
+
+test "any run of calls agrees with the model" (batches: Batches, steps: Steps, seed: Int) {
+  set_time_limit(120s)
+  var rng = random.new(seed), model = Model {}
+  var order = Order.new(records_in(batches, "r"), edit rng)
+  for id in ids(order.records) { model.intakes[id] = 0 }
+  for number, step in steps + [Step.review(4), Step.review(8)] {
+    match step {
+      :review(count) => {
+        _ = order.hand_out(count)
+        for id in ids(order.handed_out()) {
+          order.record_finding(id, model.findings.get_or_insert(id, rng.below(5) - 1))
+        }
+      }
+      :hand_out => { _ = order.hand_out(3) }
+      :find(pick, amount) => {
+        id = ids(order.handed_out()).reversed().get(pick % 4) else continue
+        order.record_finding(id, amount)
+        model.findings[id] = amount
+      }
+      :revise(new_batches, picks) => {
+        add = records_in(new_batches, "step{number}-")
+        order.revise(edit rng, add, picks.filter_map(pick => ids(order.remainder()).get(pick % 16)))
+        for id in ids(add) { model.intakes[id] = order.handed_out_count }
+      }
+      :move(pick, place) => {
+        id = ids(order.remainder()).get(pick % 4) else continue
+        order.revise(edit rng, [Record { ..records_at([place])[0], id }], [id])
+        model.intakes[id] = order.handed_out_count
+      }
+      :save => order = Order.restore_whole(json.decode<SavedOrder>(json.encode(order.save())))
+    }
+
+    model.expect_same(order)
+  }
+}
