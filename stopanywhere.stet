@@ -156,8 +156,20 @@ pub fn Order.restore_whole(saved: SavedOrder) -> Order fails Problem {
   claim if succeeds { saved.describes(result) }
 
   var order = Order.restore(saved.handed_out, saved.remainder)
-  for id, amount in saved.findings { order.record_finding(id, amount) }
+  for id, amount in saved.findings {
+    invariant every each: Text {
+      order.finding_for(each) == if _rest.has(each) { none } else { saved.findings.get(each) }
+    }
+
+    order.record_finding(id, amount)
+  }
+
   for id, intake in saved.intakes {
+    invariant every each: Text {
+      (order.late_intakes.get(each) else 0)
+        == if _rest.has(each) { 0 } else { saved.intakes.get(each) else 0 }
+    }
+
     handed_out_before = min(order.position_of(id), order.handed_out_count)
     if intake < 0 or intake > handed_out_before { fail :intake_out_of_range(id) }
     if intake > 0 { order.late_intakes[id] = intake }
@@ -347,13 +359,38 @@ pub fn Order.revise(edit self, edit rng: Rng, add: [Record] = [], withdraw: [Tex
   waiting = @remainder_without(withdraw) + add
   check_ids(@handed_out() + waiting)
   remainder = nesting.arrange(@handed_out(), waiting, edit rng)
-  records = @handed_out() + remainder
-  @positions = positions_of(records)
-  @records = records
-  for id in withdraw { @late_intakes.swap_remove(id) }
-  if @handed_out_count > 0 {
-    for record in add { @late_intakes[record.id] = @handed_out_count }
+  @replace_remainder(remainder, add)
+}
+
+// `added` has those records of the new remainder that get a new intake.
+fn Order.replace_remainder(edit self, take remainder: List<Record>, added: [Record]) fails Problem {
+  proved require has_distinct_ids(@handed_out() + remainder)
+  proved require every record in added { remainder.has(record) }
+  claim succeeds and @handed_out_count == old @handed_out_count
+  claim identical(@records, (old self).handed_out() + remainder)
+  claim every record in @records {
+    @intake_of(record.id)
+      == if has_id(added, record.id) {
+        @handed_out_count
+      } else {
+        (old @late_intakes).get(record.id) else 0
+      }
   }
+
+  records = @handed_out() + remainder
+  positions = positions_of(records)
+  @late_intakes.retain((id, _) => positions.has(id))
+  if @handed_out_count > 0 { set_intakes(edit @late_intakes, added, @handed_out_count) }
+  @positions = positions
+  @records = records
+}
+
+fn set_intakes(edit intakes: Map<Text, Size>, records: [Record], intake: Size) {
+  claim every id: Text {
+    intakes.get(id) == if has_id(records, id) { intake } else { (old intakes).get(id) }
+  }
+
+  for record in records { intakes[record.id] = intake }
 }
 
 fn Order.remainder_without(self, ids: [Text]) -> List<Record> fails Problem {
