@@ -277,15 +277,34 @@ pub fn Order.intake_of(self, id: Str) -> Size? {
 // Estimates the whole order, and each row of its balance, from the unbroken run of findings from
 // the top. Later ones are left out, since hard files get finished last, and often hold the errors.
 pub fn Order.report(self) -> Report {
-  var run = List<Int>()
-  for record in @handed_out() { run.push(@finding_for(record.id) else break) }
+  claim result.cutoff == @unbroken_run().size and result.gap == @handed_out().get(result.cutoff)
 
+  // Each row counts every finding of its own before the gap, and none after it.
+  claim every row in result.rows { row.is_true_of(@records, @unbroken_run()) }
+  claim every row in result.rows { row.is_coherent() }
+
+  // The row for the whole order comes first, and the balance's rows follow.
+  claim result.rows.first() is some(whole) and whole.category.is_empty() and not whole.stops_here
+  claim report.follows(result.rows[1..], balance.at_cutoff(@records, result.cutoff))
+
+  run = @unbroken_run()
   intakes = @records.map(record => @late_intakes.get(record.id) else 0)
   Report {
     cutoff: run.size,
     gap: @handed_out().get(run.size),
     rows: report.rows(@records, intakes, run),
   }
+}
+
+// Returns the findings from the top of the order, as far as the first record that has none.
+fn Order.unbroken_run(self) -> List<Int> {
+  claim result.size <= @handed_out_count
+  claim every at, amount in result { @finding_for(@records[at].id) == amount }
+  claim if @records.get(result.size) is some(record) { @finding_for(record.id) is none }
+
+  var run = List<Int>()
+  for record in @handed_out() { run.push(@finding_for(record.id) else break) }
+  run
 }
 
 // Withdraws the records with the given ids, adds the new ones, and draws the whole remainder again.
@@ -313,6 +332,12 @@ pub fn Order.revise(edit self, edit rng: Rng, add: [Record] = [], withdraw: [Tex
       @intake_of(record.id)
         == if has_id(add, record.id) { @handed_out_count } else { (old self).intake_of(record.id) }
     }
+  }
+
+  // What's drawn depends on just the records and the random numbers, and so on no finding.
+  claim if succeeds {
+    (drawn, rng_after) = draw((old self).handed_out(), wanted, old rng)
+    identical(@remainder(), drawn[..]) and identical(rng, rng_after)
   }
 
   // An auditor needn't repeat the calls that were refused.
@@ -432,6 +457,12 @@ fn positions_of(records: [Record]) -> Map<Text, Size> fails Problem {
   }
 
   positions
+}
+
+// This is for claims, which can't make a call that edits its argument.
+fn draw(done: [Record], waiting: [Record], take rng: Rng) -> (List<Record>, Rng) {
+  remainder = nesting.arrange(done, waiting, edit rng)
+  (remainder, rng)
 }
 
 spec fn is_index_of(positions: Map<Text, Size>, records: [Record]) -> Bool {

@@ -24,6 +24,10 @@ pub data Group {
 
 // Splits a row's records by intake, and each intake by the categories from `depth` on.
 pub fn split_by_intake(entries: [Entry], depth: Size) -> Group {
+  claim result.tally.is_true_of(entries)
+  claim (result.estimate is none) == (result.tally.count == 0)
+  claim if result.tally.count == 0 { result.unrepresented == entries.size }
+
   intakes = entries.group_by(entry => entry.intake)
   combine(tally_of(entries), intakes.map((_, members) => split_by_category(members, depth)))
 }
@@ -45,6 +49,8 @@ fn split_by_category(entries: [Entry], depth: Size) -> Group {
 }
 
 fn tally_of(entries: [Entry]) -> Tally {
+  claim result.is_true_of(entries)
+
   Tally {
     size: entries.size,
     count: entries.count(entry => entry.finding is not none),
@@ -67,9 +73,8 @@ fn scale_up(tally: Tally) -> Group {
 fn combine(tally: Tally, subgroups: [Group]) -> Group {
   // With one part at every level, the weights cancel. Going by the exact total then keeps large
   // findings of opposite signs from drowning a small truth in rounding.
-  if subgroups.all(subgroup => subgroup.is_balanced and subgroup.is_within_one(tally)) {
-    return scale_up(tally)
-  }
+  is_balanced = subgroups.all(subgroup => subgroup.is_balanced and subgroup.is_within_one(tally))
+  if is_balanced or tally.count == 0 { return scale_up(tally) }
 
   var total = 0.0, errors = 0.0, left_out = 0, left_out_below = 0
   for part in parts_of(subgroups, tally) {
@@ -106,3 +111,10 @@ fn Group.is_within_one(self, parent: Tally) -> Bool {
 }
 
 fn ratio(top: Int, bottom: Int) -> F64 { F64(top) / F64(bottom) }
+
+pub spec fn Tally.is_true_of(self, entries: [Entry]) -> Bool {
+  @size == entries.size
+    and @count == entries.count(entry => entry.finding is not none)
+    and @errors == entries.count(entry => (entry.finding else 0) != 0)
+    and @total == entries.sum(entry => entry.finding else 0)
+}

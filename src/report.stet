@@ -1,6 +1,8 @@
 // Reports on the findings, for the whole order and for each row of its balance.
+part proofs/report
+
 import ./balance
-import ./estimate { Entry }
+import ./estimate { Entry, Tally }
 import ./limit
 import ./record { Record }
 
@@ -41,6 +43,9 @@ pub data ReportRow {
 // `intakes` has one for each record of the order, and `findings` one for each before the cutoff.
 pub fn rows(order: [Record], intakes: [Size], findings: [Int]) -> List<ReportRow> {
   require intakes.size == order.size and findings.size <= order.size
+  claim every row in result { row.is_true_of(order, findings) and row.is_coherent() }
+  claim result.size > 0 and result[0].category.is_empty() and not result[0].stops_here
+  claim follows(result[1..], balance.at_cutoff(order, findings.size))
 
   entries = List.filled_by(order.size, at => {
     Entry { record: order[at], intake: intakes[at], finding: findings.get(at) }
@@ -48,8 +53,13 @@ pub fn rows(order: [Record], intakes: [Size], findings: [Int]) -> List<ReportRow
 
   members = by_category(entries)
   var report: List<ReportRow> = [row_for([], false, entries)]
-  for row in balance.at_cutoff(order, findings.size) {
-    report.push(row_for(row.category, row.stops_here, members[row.category]))
+  proof row_is_true(report[0], order, findings, entries, entries)
+  for balance.Balance { category, stops_here, .. } in balance.at_cutoff(order, findings.size) {
+    invariant every each in report { each.is_true_of(order, findings) }
+
+    row = row_for(category, stops_here, members[category])
+    proof row_is_true(row, order, findings, entries, members[category])
+    report.push(row)
   }
 
   report
@@ -57,9 +67,20 @@ pub fn rows(order: [Record], intakes: [Size], findings: [Int]) -> List<ReportRow
 
 // Lists the entries in each category that has any. Every entry is in the category [].
 fn by_category(entries: [Entry]) -> Map<List<Text>, List<Entry>> {
+  claim every category: List<Text> {
+    identical(result.get(category) else [], entries.filter(entry => entry.record.is_in(category)))
+  }
+
   var members = Map<List<Text>, List<Entry>>()
-  for entry in entries {
+  for at, entry in entries {
     for depth in 0..entry.record.categories.size + 1 {
+      invariant every category: List<Text> {
+        identical(
+          members.get(category) else [],
+          entries[..at + Int(category.size < depth)].filter(each => each.record.is_in(category)),
+        )
+      }
+
       members.get_or_insert(entry.record.categories[..depth], []).push(entry)
     }
   }
@@ -69,9 +90,12 @@ fn by_category(entries: [Entry]) -> Map<List<Text>, List<Entry>> {
 
 // `inside` has all the entries in the category, whether or not they stop there.
 fn row_for(category: [Text], stops_here: Bool, inside: [Entry]) -> ReportRow {
-  entries = inside.filter(entry => not stops_here or entry.record.categories.size == category.size)
+  claim result.category == category and result.stops_here == stops_here and result.is_coherent()
+  claim result.counts(inside.filter(entry => is_listed(entry, category, stops_here)))
+
+  entries = inside.filter(entry => is_listed(entry, category, stops_here))
   group = estimate.split_by_intake(entries, category.size)
-  estimate.Tally { size, count, errors, total } = group.tally
+  Tally { size, count, errors, total } = group.tally
   ReportRow {
     category,
     stops_here,
@@ -87,5 +111,37 @@ fn row_for(category: [Text], stops_here: Bool, inside: [Entry]) -> ReportRow {
     } else {
       none
     },
+  }
+}
+
+fn is_listed(entry: Entry, category: [Text], stops_here: Bool) -> Bool {
+  not stops_here or entry.record.categories.size == category.size
+}
+
+pub spec fn ReportRow.has(self, record: Record) -> Bool {
+  if @stops_here { record.categories == @category } else { record.is_in(@category) }
+}
+
+// Whether the row counts just its own records, and each finding that they have.
+pub spec fn ReportRow.is_true_of(self, order: [Record], findings: [Int]) -> Bool {
+  findings.size <= order.size
+    and @size == order.count(record => @has(record))
+    and @count == order[..findings.size].count(record => @has(record))
+    and @errors == range_list(0, findings.size).count(at => @has(order[at]) and findings[at] != 0)
+    and @total
+      == range_list(0, findings.size).sum(at => if @has(order[at]) { findings[at] } else { 0 })
+}
+
+// Whether the row has estimates just if it has findings, and any limit allows for what was found.
+pub spec fn ReportRow.is_coherent(self) -> Bool {
+  (@estimated_total is none) == (@count == 0)
+    and (@estimated_errors is none) == (@count == 0)
+    and (@count > 0 or (@upper_limit is none and @unrepresented == @size))
+    and @errors <= (@upper_limit else @errors) <= @errors + @size - @count
+}
+
+pub spec fn follows(report: [ReportRow], balances: [balance.Balance]) -> Bool {
+  report.size == balances.size and every at, row in report {
+    row.category == balances[at].category and row.stops_here == balances[at].stops_here
   }
 }
