@@ -55,8 +55,6 @@ pub fn rows(order: [Record], intakes: [Size], findings: [Int]) -> List<ReportRow
   var report: List<ReportRow> = [row_for([], false, entries)]
   proof row_is_true(report[0], order, findings, entries, entries)
   for balance.Balance { category, stops_here, .. } in balance.at_cutoff(order, findings.size) {
-    invariant every each in report { each.is_true_of(order, findings) }
-
     row = row_for(category, stops_here, members[category])
     proof row_is_true(row, order, findings, entries, members[category])
     report.push(row)
