@@ -1,6 +1,6 @@
 # stopanywhere
 
-A Stet package that puts records in a random order whose every prefix is a proportionate sample of nested categories, such as region and then office. Work through it from the top and stop whenever you have to.
+A Stet package that puts records in a random order whose every prefix is a proportionate sample of nested categories, such as region and then office. Work through it from the top and stop whenever you have to. Record what you find, and it estimates the whole.
 
 Add it with `stet add DIR audit/stopanywhere`, where DIR is this folder.
 
@@ -37,12 +37,63 @@ demo/main.stet does the same with ten thousand records.
 | `records`, `handed_out()`, `remainder()` | The whole order, and its two parts. |
 | `balance_at(cutoff)` | Lists each category's `count`, `size`, `share()` and `is_within_one()` after that many records. |
 | `revise(edit rng, add: records, withdraw: ids)` | Adds and withdraws records, and draws the remainder again. |
-| `Order.restore(handed_out, remainder)` | Picks up an order from its two parts, which you can save as JSON. |
+| `record_finding(id, amount)` | Gives a handed-out record a finding, from -10^12 to 10^12. Any but 0 is an error, and a second replaces the first. |
+| `findings()`, `finding_for(id)` | All the findings, in their records' order, or one record's. |
+| `intake_of(id)` | How many records had been handed out when this one was last added or moved. |
+| `report()` | Estimates the whole order, and each row of its balance, from the findings. |
+| `save()`, `Order.restore_whole(saved)` | Gives the whole order as a `SavedOrder`, which you can write as JSON, and picks it up again with its findings and intakes. |
+| `Order.restore(handed_out, remainder)` | Picks up an order from just its two parts, with no findings and every intake 0. |
 
 A call that's refused fails with a `Problem`, which names the id or the cutoff.
 
+## Recording, reporting and saving
+```stet
+import io
+import json { Json }
+import random
+import audit/stopanywhere { Order, Record, SavedOrder }
+
+data Session is Json { order: SavedOrder, rng: random.Rng }
+
+fn main() {
+  var rng = random.new(2027)
+  var order = Order.new(List.filled_by(100, at => Record { id: "{at}" }), edit rng)
+  for at, record in order.hand_out(20) {
+    order.record_finding(record.id, if at == 7 { 250 } else { 0 })  // Record the clean ones too.
+  }
+
+  report = order.report()
+  if report.gap is some(record) { Console.print("finish {record.id} to count those after it") }
+  whole = report.rows[0]
+  if whole.estimated_total is some(total) { Console.print("wrong by about {total}") }  // 1250
+  if whole.upper_limit is some(limit) { Console.print("at most {limit} errors, at 95%") }
+
+  io.save("audit.json", json.encode(Session { order: order.save(), rng }))
+
+  // On another day, go on with the saved generator.
+  var session = json.decode<Session>(io.read("audit.json"))
+  var restored = Order.restore_whole(session.order)
+  restored.revise(edit session.rng, add: [Record { id: "late" }])
+}
+```
+
+**Stopping because of what you've found spoils the figures.** If you stop when the errors look bad enough, or go on until the limit looks low enough, the estimates lean and the limit no longer holds at 95%. Stop for a reason that has nothing to do with the findings, such as running out of time.
+
+A report counts only the unbroken run of findings from the top, since hard files get finished last and often hold the errors. Its `cutoff` is the length of that run, and its `gap` is the first handed-out record with no finding, if any. Its `rows` begin with an unmarked one for the whole order, and the balance's rows follow.
+
+| A row's field | What it is |
+|-|-|
+| `category`, `stops_here`, `size`, `count` | As in the balance at the cutoff. |
+| `errors`, `total` | How many of its findings aren't 0, and their sum, as an `i128`. |
+| `estimated_total`, `estimated_errors` | Those two, estimated for all its records. Rows needn't add up. |
+| `unrepresented` | How many of its records are in parts that have no findings. The estimates take them to be like the rest, which they may not be. |
+| `upper_limit` | The most errors that it could hold while a simple random sample of its count has a chance of 1 in 20 of finding no more than you did. |
+
+For its estimates, a row is split by intake, and then by category, level by level. In each group, the subgroups that are within one are pooled as one part, and every other is a part of its own. The parts that have findings are then weighted by size. If any group in the split isn't within one, the row has no limit, since it could falsely reassure you. A row whose count is 0 has no estimates or limit, and is all unrepresented.
+
 ## What to know
-- **Save `rng` with the order,** as a field of the same JSON, and go on with it after `restore`. Revisions that each start from the same seed can make the same draws, and so pass over the same records every time.
+- **Save `rng` with the order,** as a field of the same JSON, and go on with it after you restore. Revisions that each start from the same seed can make the same draws, and so pass over the same records every time.
+- **Save with `save()`, and not as two parts.** Those lose the intakes as well as the findings, so a report would take late records to have had the same chance as the others.
 - **A revision can unbalance what's been handed out,** since it changes the shares. Within each parent, categories that are a whole record short then catch up as fast as they can between them, and those that are ahead wait.
 - **A balance that's back can go again.** Hand out two records, each alone in its category, and add new categories of 4 and 5 records. All are within one at cutoff 2, and no order could be at cutoff 3. So check `is_within_one()` at the cutoff where you stop.
 - **Records that stop at a parent have their own row in a balance,** if the parent also has children. It has the parent's path as its `category`, and `stops_here` is true. Its share is of the parent's count. It comes directly after the parent's row, before the children. The one for records with no categories has the path `[]`, and comes first.
@@ -52,7 +103,7 @@ A call that's refused fails with a `Problem`, which names the id or the cutoff.
   late = List.filled_by(100, at => Record { id: "late {at}", categories: ["Leeds", "Late"] })
   order.revise(edit rng, add: late)
   ```
-- **A balance grows with the square of the depth,** since each row has its whole path. One record with 6,000 levels makes a balance of over a gigabyte, and one with a million can't be ordered, as the stack runs out. So limit the depth of records that you don't trust.
+- **A balance or a report grows with the square of the depth,** since each row has its whole path. One record with 6,000 levels makes a balance of over a gigabyte, and one with a million can't be ordered, as the stack runs out. So limit the depth of records that you don't trust.
 
 ## How even the chances are
 **In a fresh order of n records, every record has a chance of 1 in n of being at each place,** whatever the sizes, depth and listing of the categories. The same goes for a revision that's made before anything has been handed out. The draw is in whole numbers, so it's as even as the random numbers are.
@@ -87,6 +138,8 @@ These are for an optimized build on one core. The offices are of uneven sizes.
 - **It also grows, far more slowly, with the records times the number of children.** So for very many records, a category for each is slower still: 4 s for 100,000, and 40 s for 300,000. A revision that leaves so many out of balance can take over ten times as long.
 - **A revision may draw a parent up to fifty times** to keep its chances even, if its children have up to six sizes. So its time varies from seed to seed.
 
+With 300,000 records in 2,000 offices, recording 100,000 findings one by one and then reporting takes 0.5 s. A report on 1,000,000 records takes 1.2 s.
+
 ## What's proved
 These hold for any records, any depth of categories and any random numbers, for every call that returns.
 - A fresh order has every record exactly once, and is refused only if an id is repeated. No order ever has an id twice.
@@ -100,14 +153,23 @@ These hold for any records, any depth of categories and any random numbers, for 
 - If an order is in balance at every cutoff, as a fresh one is, it still is after a revision that adds and withdraws nothing.
 - The balance at a cutoff has one row for each category that has records, one marked row for each parent that has both records of its own and children, and no others. Each has its true counts and its parent's, and `is_within_one()` is exact.
 - If every row of a balance is within one, then no category, and no parent's own records, are a whole record from their share.
-- A restored order has just the two parts that it was given.
+- An order that's restored from two parts has just those. Like a fresh one, it has no findings, and every intake is 0.
+- A finding is refused only for an unknown id, a waiting record or an amount out of range, checked in that order. The refusal names the id and changes nothing. Otherwise just that record's finding changes. `findings()` lists them all, in their records' order.
+- Findings never affect the order or what a revision draws, and no other call loses or changes one.
+- A revision gives the records that it adds or moves the number handed out as their intake, and the others keep theirs.
+- Any order can be saved whole as JSON and restored, with the same two parts, findings and intakes. A save is refused just if it has a repeated id, a finding that would be refused, or an intake that's out of range or for an unknown id.
+- A report's cutoff and gap are right, and its rows are the whole order's and then the balance's. Each has its true size, and the true count, errors and total of its findings before the gap. A finding after the gap changes nothing in a report.
+- A row has estimates just if its count is above 0, and otherwise has no limit and is all unrepresented. A limit is no less than the errors found, and no more than those plus the records that weren't counted. Beyond that, these four figures are only tested.
 
 ## What's only tested
+- The estimates, the unrepresented records and which rows have a limit. They're compared with cases worked by hand, and with a slow model over generated runs of calls.
+- That a fresh order's estimates average the truth, over 10,000 seeds for one shape, and that every estimate is the truth once every record has a finding.
+- The limit's value, whose chances are worked out in floating point. It's compared with exact arithmetic for every sample of up to 42 records, and for some large ones, including chances within 10^-11 of the line.
 - That chances are equal in a fresh order. For small parents, tests work the chances out by following every way that the draw can go. For whole orders, they count over many seeds, for chosen and generated shapes.
 - How even the chances are after revisions, which is measured for some chosen sizes of category.
-- That 10,000 records in 200 offices take under a second, and 300,000 in 2,000 offices under a minute (test/speed.stet).
+- That 10,000 records in 200 offices take under a second, and 300,000 in 2,000 offices under a minute, and that 100,000 findings and a report on those take under ten seconds (test/speed.stet).
 - That a seed repeats its order.
 - That categories which are short catch up together, and not one after another.
 - That the memory for making or revising an order keeps in step with its records, however deep they are.
-- `share()`, that a balance is sorted, and which id or cutoff a refusal names.
+- `share()`, that a balance is sorted, and which id or cutoff a refusal names, apart from a finding's.
 - That calls return. Indexes and overflow are checked at run time.
