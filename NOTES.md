@@ -1,7 +1,7 @@
 # Notes
 
 ## Open questions about the spec
-- Is a region with a count of 0 unrepresented in the whole order's row, if it's within one and has offices? In the ticket's case 5, West has no offices and isn't, since its part has findings. With offices, they could be read as a part that's left out "at any level". For now they aren't: a group whose count is 0 has no mean to work out, so it's split no further. Otherwise a fresh order, whose estimate leaves nothing out, would show unrepresented records.
+- What should an update do if my list leaves out a record that I've been handed, or gives it other categories? The ticket would withdraw or move it, so that the order has just the list's records, but rule 3 and SPEC.md forbid that, and it may have a finding (rule 10). For now the whole list is refused, as the same revision by hand would be, and the failure names the first such record in the order. The other way would be to keep those records as they are, do the rest, and name them in a fourth list.
 
 ## Rules that must always hold
 1. Every record I supply appears exactly once, until I withdraw it.
@@ -15,16 +15,22 @@
 9. A report rests on every finding before the gap, and on none after it. The gap is the first handed-out record with no finding.
 10. Findings never affect the order, or what a revision draws, and no revision loses or changes one.
 11. In a fresh order, the whole order's estimates average the truth over seeds, at every cutoff above 0. Once every record has a finding, every estimate is the truth.
+12. An update from my latest list leaves the order with just that list's records, or is refused and changes neither the order nor the generator. If anything differs it's one revision, so the rules above hold of it.
+13. An update's three lists name every record that was added, moved or withdrawn, each once, and no other.
+14. A record that's the same in my list and the order keeps its intake.
+15. Giving the same records twice running changes nothing the second time, however they're listed, and uses no random numbers.
 
 ## Other rules
-- A record that has been handed out can't be withdrawn. The whole revision is refused, and the failure names the record.
+- A record that has been handed out can't be withdrawn or moved. The whole revision is refused, and the failure names the record.
 - A remainder is proportionate to all the records there now are, those handed out included.
 - Random numbers come from a `random.Rng` that I seed, and save with the order.
 - Added records get no priority within their category.
 - Ids and category names are compared byte for byte, so "North" and "north" differ. Either may be empty.
 - A category is its whole path, so North/Main and South/Main are different offices.
 - Records may have any number of categories, or none. Those that stop at a parent which also has children share one quota beside those children.
-- Every revision draws the whole remainder again, even if it adds and withdraws nothing.
+- Every revision by hand draws the whole remainder again, even if it adds and withdraws nothing. An update only draws it if something differs.
+- An update draws what one revision by hand would, with the added and moved records given together in the list's order.
+- An update checks for a repeated id before it looks at the handed-out records, and names the first id to come a second time.
 - Withdrawals apply before additions, so one revision can move a waiting record to another category. A withdrawn id may be added again later.
 - Naming an id twice in one withdrawal is the same as naming it once.
 - A cutoff below 0 or past the end of the order is refused. Handing out fewer than 0 records is the caller's mistake, and panics.
@@ -32,5 +38,6 @@
 - A finding is a whole number from -10^12 to 10^12, for a handed-out record, and a second replaces the first. An unknown id, a waiting record or an amount out of range is refused, checked in that order.
 - A record's intake is how many records had been handed out when it was last added or moved. One that's withdrawn and added again gets a new intake, even in the same category.
 - A report estimates each row by intake and then by category, and gives no upper limit if any group in that split isn't within one.
+- In a report, a group whose count is 0 is split no further. So if it's pooled in a part that has findings, none of its records are unrepresented in the rows above it, even if it has offices. In its own row and theirs, they all are.
 - A whole save is refused for a repeated id, a finding that would be refused, or an intake below 0 or above the number of handed-out records before its record, checked in that order.
 - A record that has no intake in a save gets 0. An intake for an id that isn't in the order is refused as unknown.
