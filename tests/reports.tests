@@ -125,6 +125,15 @@ test "offices that aren't within one are parts of their own, and the others are 
   expect estimated(report.rows[7]) == "total 40, errors 4, unrepresented 0, limit 7"
 }
 
+test "a group whose count is 0 is split no further, so it's only unrepresented in its own rows" {
+  leeds = batch("North/Leeds", 9)
+  var order = Order.restore(leeds[..2], leeds[2..] + batch("West/Bude", 1))
+  for record in leeds[..2] { order.record_finding(record.id, 0) }
+  report = order.report()
+  expect names(report) == ["", "North", "North/Leeds", "West", "West/Bude"]
+  expect report.rows.map(row => row.unrepresented) == [0, 0, 0, 1, 1]
+}
+
 test "an order with no records has one empty row" {
   report = Order.restore([], []).report()
   expect report.cutoff == 0 and report.gap is none and names(report) == [""]
