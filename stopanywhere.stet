@@ -25,6 +25,14 @@ pub type Amount = Int where -1_000_000_000_000 <= it <= 1_000_000_000_000
 
 pub data Finding { id: Text, amount: Amount }
 
+// The ids of the records that an update changed. `added` and `moved` go by the new list's order,
+// and `withdrawn` by where those records stood in the order.
+pub data Changes { added: List<Text>, moved: List<Text>, withdrawn: List<Text> }
+
+pub fn Changes.is_empty(self) -> Bool {
+  @added.is_empty() and @moved.is_empty() and @withdrawn.is_empty()
+}
+
 // A whole order, as it's written in JSON. `findings` and `intakes` go by their records' ids, and a
 // record that isn't in `intakes` has an intake of 0. They're checked when the order is restored.
 pub data SavedOrder {
@@ -386,6 +394,32 @@ pub fn Order.revise(edit self, edit rng: Rng, add: [Record] = [], withdraw: [Tex
   remainder = nesting.arrange(@handed_out(), waiting, edit rng)
   @replace_remainder(remainder, add)
 }
+
+// Brings the order up to date from a list of all the records, which are matched by id. Whatever
+// differs is added, moved or withdrawn in one revision. If nothing does, nothing is drawn.
+//
+// A record that has been handed out can't be withdrawn or moved, so a list that leaves one out, or
+// gives it other categories, is refused.
+pub fn Order.update(edit self, latest: [Record], edit rng: Rng) -> Changes fails Problem {
+  listed = positions_of(latest)
+  incoming = missing_from(@records, @positions, latest)
+  outgoing = missing_from(latest, listed, @records)
+  changes = Changes {
+    added: ids_of(incoming.filter(record => not @positions.has(record.id))),
+    moved: ids_of(incoming.filter(record => @positions.has(record.id))),
+    withdrawn: ids_of(outgoing.filter(record => not listed.has(record.id))),
+  }
+
+  if not changes.is_empty() { @revise(edit rng, add: incoming, withdraw: ids_of(outgoing)) }
+  changes
+}
+
+// Returns those of `others` that aren't in `records` with the same categories.
+fn missing_from(records: [Record], positions: Map<Text, Size>, others: [Record]) -> List<Record> {
+  others.filter(other => not (positions.get(other.id) is some(at) and records[at] == other))
+}
+
+fn ids_of(records: [Record]) -> List<Text> { records.map(record => record.id) }
 
 // `added` has those records of the new remainder that get a new intake.
 fn Order.replace_remainder(edit self, take remainder: List<Record>, added: [Record]) fails Problem {
