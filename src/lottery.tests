@@ -14,16 +14,16 @@ fn expect_balanced(turns: [Size], sizes: [Size]) {
 
 // Returns each category's chance of each turn, given how the first tosses fell. It follows every
 // way that the rest can fall, so there's no noise to allow for.
-fn chances_after(tosses: [Bool], sizes: [Size]) -> Map<(Size, Int), F64> {
+fn chances_after(tosses: [Bool], sizes: [Size], least_bundle: Size?) -> Map<(Size, Int), F64> {
   var odds = List<F64>(), chances = Map<(Size, Int), F64>()
   turns = draw(sizes, (wins, tries) => {
     odds.push(F64(wins) / F64(tries))
     tosses.get(odds.size - 1) else false
-  })
+  }, least_bundle)
 
   if odds.get(tosses.size) is some(next) {
     for (is_won, weight) in [(true, next), (false, 1.0 - next)] {
-      for key, chance in chances_after(tosses + [is_won], sizes) {
+      for key, chance in chances_after(tosses + [is_won], sizes, least_bundle) {
         chances.get_or_insert(key, 0.0) += weight * chance
       }
     }
@@ -35,8 +35,8 @@ fn chances_after(tosses: [Bool], sizes: [Size]) -> Map<(Size, Int), F64> {
   chances
 }
 
-fn expect_exact(sizes: [Size]) {
-  chances = chances_after([], sizes)
+fn expect_exact(sizes: [Size], least_bundle: Size? = none) {
+  chances = chances_after([], sizes, least_bundle)
   expect chances.size == sizes.size * sizes.sum()
   for (index, _), chance in chances {
     expect (chance - F64(sizes[index]) / F64(sizes.sum())).abs() < 1e-14
@@ -62,6 +62,11 @@ const uneven: List<List<Size>> = [
 
 test "the chances are exact for small categories beside a large one" { expect_exact(each(uneven)) }
 
+// These have bundles for all the turns and for some, and bundles inside bundles.
+const bundled: List<List<Size>> = [[1, 1, 1], [1, 1, 2], [1, 2, 2], [1, 1, 3], [1, 2, 3]]
+
+test "the chances are exact with bundles" { expect_exact(each(bundled), each(2, 3)) }
+
 type Few = Int where 1 <= it <= 40
 
 test "every prefix is balanced, however the tosses fall" (
@@ -72,4 +77,7 @@ test "every prefix is balanced, however the tosses fall" (
   sizes: List<Size> = categories.map(size => Size(size))
   var rng = random.new(seed)
   expect_balanced(draw(sizes, (_, _) => rng.below(255) < luck), sizes)
+  for least_bundle in [2, 8] {
+    expect_balanced(draw(sizes, (_, _) => rng.below(255) < luck, least_bundle), sizes)
+  }
 }

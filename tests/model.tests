@@ -1,9 +1,10 @@
-// Compares findings, intakes and reports with a slow model, written from the owner's words.
+// Compares findings, intakes, updates and reports with a slow model, written from the owner's
+// words.
 import json
-import random
+import random { Rng }
 import /src/limit
-import /src/samples { Place, ids, records_at }
-import /stopanywhere { Finding, Order, Record, ReportRow, SavedOrder }
+import /src/samples { Place, by_id, ids, records_at }
+import /stopanywhere { Changes, Finding, Order, Record, ReportRow, SavedOrder }
 
 // `labels` has what's left to split the record by: its intake, and then its categories.
 data Item { labels: List<Text>, finding: Int? }
@@ -122,6 +123,30 @@ fn Model.expect_same(self, order: Order) {
   }
 }
 
+// Updates the order and the model, unless the list has to be refused.
+fn Model.update(edit self, edit order: Order, latest: [Record], edit rng: Rng) {
+  var by_hand = copy order, by_hand_rng = copy rng
+  if by_hand.handed_out().first_where(record => not latest.has(record)) is some(record) {
+    expect order.update(latest, edit rng) fails :already_handed_out(id) and id == record.id
+  } else {
+    known = ids(order.records)
+    incoming = latest.filter(record => not order.records.has(record))
+    added = ids(latest).filter(id => not known.has(id))
+    moved = ids(incoming).filter(id => known.has(id))
+    withdrawn = known.filter(id => not ids(latest).has(id))
+    expect order.update(latest, edit rng) == Changes { added, moved, withdrawn }
+    expect by_id(order.records) == by_id(latest)
+    for id in added + moved { @intakes[id] = order.handed_out_count }
+    if by_id(by_hand.records) != by_id(latest) {
+      by_hand.revise(edit by_hand_rng, incoming, moved + withdrawn)
+    }
+
+    expect order.update(by_id(latest), edit rng) == Changes { added: [], moved: [], withdrawn: [] }
+  }
+
+  expect order == by_hand and json.encode(rng) == json.encode(by_hand_rng)
+}
+
 type Few = Int where 1 <= it <= 12
 type Batches = List<(Place, Few)> where it.size <= 5
 type Picks = List<u8> where it.size <= 8
@@ -130,8 +155,31 @@ fn records_in(batches: Batches, prefix: Str) -> List<Record> {
   records_at(batches.flat_map(((place, size)) => List.filled(size, place)), prefix)
 }
 
+// Each picks one of the last records, which may have been handed out, and moves it or drops it.
+type Edits = List<(u8, Place?)> where it.size <= 4
+
+fn edited(take records: List<Record>, edits: Edits) -> List<Record> {
+  for (pick, place) in edits {
+    at = Size.of(records.size - 1 - pick % 8) else continue
+    match place {
+      some(new) => records[at].categories = records_at([new])[0].categories
+      none => { _ = records.remove(at) }
+    }
+  }
+
+  records
+}
+
 // `review` hands records out, and then gives a finding to every handed-out record that has none.
-type Step = review(Few) | hand_out | find(u8, i8) | revise(Batches, Picks) | move(u8, Place) | save
+type Step =
+  | review(Few)
+  | hand_out
+  | find(u8, i8)
+  | revise(Batches, Picks)
+  | move(u8, Place)
+  | update(Batches, Edits)
+  | save
+
 type Steps = List<Step> where it.size <= 12
 
 test "any run of calls agrees with the model" (batches: Batches, steps: Steps, seed: Int) {
@@ -162,6 +210,11 @@ test "any run of calls agrees with the model" (batches: Batches, steps: Steps, s
         id = ids(order.remainder()).get(pick % 4) else continue
         order.revise(edit rng, [Record { ..records_at([place])[0], id }], [id])
         model.intakes[id] = order.handed_out_count
+      }
+      :update(new_batches, edits) => {
+        var latest = edited(order.records, edits) + records_in(new_batches, "step{number}-")
+        rng.shuffle(edit latest)
+        model.update(edit order, latest, edit rng)
       }
       :save => order = Order.restore_whole(json.decode<SavedOrder>(json.encode(order.save())))
     }
