@@ -29,7 +29,7 @@
 - A category is its whole path, so North/Main and South/Main are different offices.
 - Records may have any number of categories, or none. Those that stop at a parent which also has children share one quota beside those children.
 - Every revision by hand draws the whole remainder again, even if it adds and withdraws nothing. An update only draws it if something differs.
-- An update draws what one revision by hand would, with the added and moved records given together in the list's order.
+- An update from a list of up to 50,000 records draws what one revision by hand would, with the added and moved records given together in the list's order. A longer one keeps the same rules by a quicker method, so the same seed may give another order.
 - An update checks for a repeated id before it looks at the handed-out records, and names the first id to come a second time.
 - Withdrawals apply before additions, so one revision can move a waiting record to another category. A withdrawn id may be added again later.
 - Naming an id twice in one withdrawal is the same as naming it once.

@@ -11,6 +11,7 @@ import json { Json }
 import random { Rng }
 import ./src/balance
 import ./src/nesting
+import ./src/plans { Method }
 import ./src/proportion { catches_up, inside, is_balanced_throughout, is_balanced_where_possible }
 import ./src/record as record_types { keeps_own_share, keeps_share }
 import ./src/report
@@ -389,11 +390,11 @@ pub fn Order.revise(edit self, edit rng: Rng, add: [Record] = [], withdraw: [Tex
     proportion.redraw_keeps_balance(@handed_out(), (old self).remainder(), @remainder())
   }
 
-  waiting = @remainder_without(withdraw) + add
-  check_ids(@handed_out() + waiting)
-  remainder = nesting.arrange(@handed_out(), waiting, edit rng)
-  @replace_remainder(remainder, add)
+  @redraw(edit rng, add, withdraw, :standard)
 }
+
+// A longer list is drawn by the quick method, since 300,000 records have to take under ten seconds.
+const longest_standard_list = 50_000
 
 // Brings the order up to date from a list of all the records, which are matched by id. Whatever
 // differs is added, moved or withdrawn in one revision. If nothing does, nothing is drawn.
@@ -410,7 +411,8 @@ pub fn Order.update(edit self, latest: [Record], edit rng: Rng) -> Changes fails
     withdrawn: ids_of(outgoing.filter(record => not listed.has(record.id))),
   }
 
-  if not changes.is_empty() { @revise(edit rng, add: incoming, withdraw: ids_of(outgoing)) }
+  method: Method = if latest.size > longest_standard_list { :quick } else { :standard }
+  if not changes.is_empty() { @redraw(edit rng, incoming, ids_of(outgoing), method) }
   changes
 }
 
@@ -420,6 +422,14 @@ fn missing_from(records: [Record], positions: Map<Text, Size>, others: [Record])
 }
 
 fn ids_of(records: [Record]) -> List<Text> { records.map(record => record.id) }
+
+fn Order.redraw(edit self, edit rng: Rng, add: [Record], withdraw: [Text], method: Method)
+    fails Problem {
+  waiting = @remainder_without(withdraw) + add
+  check_ids(@handed_out() + waiting)
+  remainder = nesting.arrange(@handed_out(), waiting, edit rng, method)
+  @replace_remainder(remainder, add)
+}
 
 // `added` has those records of the new remainder that get a new intake.
 fn Order.replace_remainder(edit self, take remainder: List<Record>, added: [Record]) fails Problem {

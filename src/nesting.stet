@@ -4,7 +4,7 @@ part proofs/nesting, proofs/levels, proofs/shares
 
 import random { Rng }
 import ./phases
-import ./plans
+import ./plans { Method }
 import ./proportion {
   catches_up, count_named, has_short_group, inside, is_balanced, is_balanced_throughout,
   stays_balanced, wastes_no_record,
@@ -20,7 +20,12 @@ type Groups = Map<Text?, List<read Record>>
 data Timing { plan: List<Size>, phases: List<F64> }
 
 // Returns the waiting records, in the order in which they should follow those that are done.
-pub fn arrange(done: [Record], waiting: [Record], edit rng: Rng) -> List<Record> {
+pub fn arrange(
+  done: [Record],
+  waiting: [Record],
+  edit rng: Rng,
+  method: Method = :standard,
+) -> List<Record> {
   claim is_permutation(result, waiting)
   claim if done.is_empty() { is_balanced_throughout(result) }
   claim every category: List<Text> {
@@ -41,7 +46,7 @@ pub fn arrange(done: [Record], waiting: [Record], edit rng: Rng) -> List<Record>
   claim never uses Rng.chance
   claim never uses Rng.between
 
-  order = copy_each(arrange_below(borrow_each(done), borrow_each(waiting), 0, edit rng))
+  order = copy_each(arrange_below(borrow_each(done), borrow_each(waiting), 0, edit rng, method))
   prove is_ordered_below(done, order, 0)
   proof fresh_order_keeps_shares(done, order)
   order
@@ -69,6 +74,7 @@ fn arrange_below(
   waiting: [read Record],
   depth: Size,
   edit rng: Rng,
+  method: Method,
 ) -> List<read Record> {
   claim is_permutation(result, waiting)
   claim is_ordered_below(done, result, depth)
@@ -107,12 +113,12 @@ fn arrange_below(
         shuffled(group, edit rng)
       } else {
         // allow(may-not-terminate): It goes no deeper than the longest list of categories.
-        arrange_below(group_done, group, depth + 1, edit rng)
+        arrange_below(group_done, group, depth + 1, edit rng, method)
       }
     )
   }
 
-  timing = draw_timing(quotas, groups, done_groups, edit rng)
+  timing = draw_timing(quotas, groups, done_groups, edit rng, method)
   turns = schedule.turns(quotas, done.size, timing.phases, timing.plan)
   order = interleave(queues, turns)
 
@@ -124,7 +130,13 @@ fn arrange_below(
 
 // Groups that have finished get no more turns, but the turns that they had still say something
 // about the others' timing.
-fn draw_timing(quotas: [Quota], waiting: Groups, done: Groups, edit rng: Rng) -> Timing {
+fn draw_timing(
+  quotas: [Quota],
+  waiting: Groups,
+  done: Groups,
+  edit rng: Rng,
+  method: Method,
+) -> Timing {
   var names = waiting.keys(), all_quotas = copy quotas
   for name, group in done {
     if waiting.has(name) { continue }
@@ -136,7 +148,7 @@ fn draw_timing(quotas: [Quota], waiting: Groups, done: Groups, edit rng: Rng) ->
   leader = if done.keys().first() is some(name) { names.find(name) } else { none }
   var drawn = phases.draw(all_quotas, leader, edit rng)
   drawn.truncate(quotas.size)
-  Timing { plan: plans.draw(all_quotas, edit rng), phases: drawn }
+  Timing { plan: plans.draw(all_quotas, edit rng, method), phases: drawn }
 }
 
 fn shuffled(records: [read Record], edit rng: Rng) -> List<read Record> {

@@ -63,6 +63,6 @@ test "finished categories count when the phases are drawn again" {
   waiting = borrow_each(all_waiting).group_by(record => record.name_at(0))
   quotas = [Quota { size: 4, taken: 2 }, Quota { size: 3, taken: 1 }, Quota { size: 1, taken: 1 }]
   var rng = random.new(1), same_rng = random.new(1)
-  expect draw_timing(quotas[..2], waiting, done, edit rng).phases
+  expect draw_timing(quotas[..2], waiting, done, edit rng, :standard).phases
     == phases.draw(quotas, 2, edit same_rng)[..2]
 }

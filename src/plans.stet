@@ -7,10 +7,16 @@ import random { Rng }
 import ./lottery
 import ./quota { Quota }
 
-// Each pool about halves the chance that a draw agrees with the turns that were taken. These two
-// bound what a revision spends on looking for one that does.
+// Each pool about halves the chance that a draw agrees with the turns that were taken. This and
+// `most_draws` bound what a revision spends on looking for one that does.
 const most_pools = 6
-const most_draws = 50
+
+// Both keep the balance, and give exactly equal chances until a turn has been taken. But a seed
+// gives each its own plan, so a call that changed its method would no longer repeat old orders.
+pub table Method | least_bundle: Size? | most_draws: Size {
+  standard       | none                | 50
+  quick          | 8                   | 10
+}
 
 // `members` are the indexes of the quotas that have one size, and `quota` is their sum.
 data Pool { members: List<Size>, quota: Quota }
@@ -21,7 +27,7 @@ data Pool { members: List<Size>, quota: Quota }
 // The plan is the rest of a fresh schedule whose first turns gave each pool the count that it has.
 // So a redraw leaves the chances as they were. The result is empty if no such schedule is found,
 // which can only happen once a turn has been taken.
-pub fn draw(quotas: [Quota], edit rng: Rng) -> List<Size> {
+pub fn draw(quotas: [Quota], edit rng: Rng, method: Method = :standard) -> List<Size> {
   start: Size = quotas.sum(quota => quota.taken)
   total: Size = quotas.sum(quota => quota.size)
   pools = pools_of(quotas)
@@ -32,8 +38,8 @@ pub fn draw(quotas: [Quota], edit rng: Rng) -> List<Size> {
   if not pools.all(pool => pool.quota.is_within_one(start, total)) { return [] }
 
   sizes = pools.map(pool => pool.quota.size)
-  for _ in 0..most_draws {
-    turns = lottery.draw(sizes, (wins, tries) => rng.below(tries) < wins)
+  for _ in 0..method.most_draws {
+    turns = lottery.draw(sizes, (wins, tries) => rng.below(tries) < wins, method.least_bundle)
     if agrees_with(turns[..start], pools) {
       var rounds = pools.map(pool => draw_rounds(pool.members, quotas, edit rng))
       return turns[start..].map(pool => rounds[pool].pop() else panic("each turn has a record"))

@@ -12,21 +12,39 @@ fn expect_followed(quotas: [Quota], plan: [Size]) {
 test "the schedule never has to depart from a fresh plan" (sizes: List<Few>, large: u8, seed: Int) {
   quotas = sizes.map(size => Quota { size, taken: 0 }) + [Quota { size: 1 + Int(large), taken: 0 }]
   var rng = random.new(seed)
-  expect_followed(quotas, draw(quotas, edit rng))
+  for method in Method.all { expect_followed(quotas, draw(quotas, edit rng, method)) }
 }
 
 test "nor from one for ten thousand records, in categories of 140 sizes" {
   quotas = List.filled_by(140, at => Quota { size: at + 1, taken: 0 })
   var rng = random.new(1)
-  expect_followed(quotas, draw(quotas, edit rng))
+  for method in Method.all { expect_followed(quotas, draw(quotas, edit rng, method)) }
 }
 
 test "nor from one that goes on from turns that were taken" (sizes: List<Few>, cut: u8, seed: Int) {
   var rng = random.new(seed), quotas = sizes.map(size => Quota { size, taken: 0 })
   fresh = draw(quotas, edit rng)
   for turn in fresh[..Int(cut) % (fresh.size + 1)] { quotas[turn].taken += 1 }
-  plan = draw(quotas, edit rng)
-  if not plan.is_empty() { expect_followed(quotas, plan) }
+  for method in Method.all {
+    plan = draw(quotas, edit rng, method)
+    if not plan.is_empty() { expect_followed(quotas, plan) }
+  }
+}
+
+// This compares about 1,500 chances, so it allows five standard deviations.
+test "a quick plan gives each of fourteen sizes its chance of every turn" {
+  set_time_limit(120s)
+  quotas = List.filled_by(14, at => Quota { size: at + 1, taken: 0 })
+  var rng = random.new(1), seen = Map<(Size, Int), Int>()
+  for _ in 0..10_500 {
+    for at, index in draw(quotas, edit rng, :quick) { seen.increment((index, at)) }
+  }
+
+  expect seen.size == 14 * 105
+  for (index, _), count in seen {
+    fair = F64(100 * quotas[index].size)
+    expect (F64(count) - fair).abs() < 5.0 * fair.sqrt()
+  }
 }
 
 test "there's no plan for categories that have to catch up, even if their pool needn't" {

@@ -1,4 +1,4 @@
-// Times the largest orders and the largest report that have a limit, with offices of uneven sizes.
+// Times the largest orders, updates and report that have a limit, with offices of uneven sizes.
 import random
 import stopanywhere { Order, Record }
 
@@ -44,6 +44,25 @@ fn is_reported_in_time(records: [Record]) -> Bool {
   report.cutoff == 100_000 and report.rows.all(row => row.upper_limit is not none) and taken < 10s
 }
 
+// Says whether an update takes under ten seconds. Of every ten records that are waiting, it adds
+// one, moves one and withdraws one.
+fn is_updated_in_time(records: [Record], handed_out: Size) -> Bool {
+  var rng = random.new(1), waiting = copy records[handed_out..], latest = copy records
+  for at, edit record in waiting {
+    if at % 10 == 0 { record.id = "old {record.id}" }
+    if at % 10 == 1 { record.categories = ["closed"] }
+  }
+
+  var order = Order.restore(records[..handed_out], waiting)
+  rng.shuffle(edit latest)
+  started = Clock.monotonic()
+  changes = order.update(latest, edit rng)
+  taken = Clock.monotonic() - started
+  Console.print("{records.size} records, {handed_out} handed out: updated in {taken}")
+  is_settled = order.update(records, edit rng).is_empty()
+  changes.added.size == waiting.size.ceil_div(10) and is_settled and taken < 10s
+}
+
 fn main() -> u8 {
   results = [
     is_in_time(records_in(1, 200, (_, office) => 1 + office % 120), 1s),
@@ -52,6 +71,16 @@ fn main() -> u8 {
     // A lone record has a stake in every turn, which makes the longest cycles.
     is_in_time(records_in(1, 2, (_, office) => 1 + 300_000 * office), 1m),
     is_reported_in_time(records_in(20, 100, (_, office) => 51 + 2 * office)),
+    is_updated_in_time(records_in(20, 100, (_, office) => 51 + 2 * office), 43_000),
+
+    // This has about as many different sizes as there can be, and all of it is drawn afresh.
+    is_updated_in_time(records_in(1, 2_000, (_, office) => max(773 - office, 1)), 0),
+
+    // This has six sizes, and starts with a lone record. No draw agrees with that, so all are made.
+    is_updated_in_time(
+      records_in(1, 2_000, (_, office) => if office < 4 { 1 + office } else { 150 + office % 2 }),
+      1,
+    ),
   ]
 
   if results.has(false) { 1 } else { 0 }

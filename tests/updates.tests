@@ -1,7 +1,7 @@
 // An update compares the order with a whole new list of records.
 import json
 import random { Rng }
-import /src/samples { batch, by_id, ids, lettered, members }
+import /src/samples { batch, by_id, ids, is_proportionate, lettered, members }
 import /stopanywhere { Changes, Order, Problem, Record }
 
 // Reads records such as "a:North/Leeds b:West c", where c has no categories.
@@ -108,4 +108,12 @@ test "a region that's new in the list catches up" {
   expect west.all(record => order.intake_of(record.id) == 200)
   expect early.all(record => order.intake_of(record.id) == 0)
   expect members(order.hand_out(50), ["West"]) == 50
+}
+
+test "a list that's long enough for the quick method is in balance too" {
+  set_time_limit(120s)
+  var rng = random.new(1), order = Order.restore([], []), latest = List<Record>()
+  for office in 1..=40 { latest += batch("North/{office}", 61 * office) }
+  expect order.update(latest, edit rng).added == ids(latest)
+  expect by_id(order.records) == by_id(latest) and is_proportionate(order.records)
 }
