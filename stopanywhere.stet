@@ -7,6 +7,8 @@
 
 pub module
 
+part src/proofs/update
+
 import json { Json }
 import random { Rng }
 import ./src/balance
@@ -345,7 +347,7 @@ pub fn Order.revise(edit self, edit rng: Rng, add: [Record] = [], withdraw: [Tex
 
   // What's drawn depends on just the records and the random numbers, and so on no finding.
   claim if succeeds {
-    (drawn, rng_after) = draw((old self).handed_out(), wanted, old rng)
+    (drawn, rng_after) = draw((old self).handed_out(), wanted, old rng, :standard)
     identical(@remainder(), drawn[..]) and identical(rng, rng_after)
   }
 
@@ -402,6 +404,87 @@ const longest_standard_list = 50_000
 // A record that has been handed out can't be withdrawn or moved, so a list that leaves one out, or
 // gives it other categories, is refused.
 pub fn Order.update(edit self, latest: [Record], edit rng: Rng) -> Changes fails Problem {
+  claim if not has_distinct_ids(latest) {
+    fails :duplicate_id(id) and repeats_id(latest, id)
+  } else if every record in (old self).handed_out() { latest.has(record) } {
+    succeeds
+  } else {
+    fails :already_handed_out(id)
+      and any record in @handed_out() { record.id == id and not latest.has(record) }
+  }
+
+  claim @handed_out() == (old self).handed_out()
+  claim if succeeds { has_same_records(@records, latest) }
+
+  // Nothing is drawn if the list is refused, or nothing differs.
+  claim if fails or has_same_records(old @records, latest) {
+    identical(self, old self) and identical(rng, old rng)
+  }
+
+  claim if succeeds { result.is_empty() == has_same_records(old @records, latest) }
+
+  claim if succeeds { result.is_between(old @records, latest) }
+
+  // The working papers have each record that really changed, once, and no other.
+  claim if succeeds { result.names_each_change_once(old @records, @records) } by {
+    changes_are_named_once(result, old @records, latest, @records)
+  }
+
+  // A record that's the same keeps its intake, and the others get a new one.
+  claim if succeeds {
+    every record in @records {
+      @intake_of(record.id)
+        == if (old @records).has(record) {
+          (old self).intake_of(record.id)
+        } else {
+          @handed_out_count
+        }
+    }
+  }
+
+  // The remainder catches up, as after `revise`.
+  claim every parent: List<Text> {
+    if succeeds and not result.is_empty() {
+      (done, waiting) = (inside(@handed_out(), parent), inside(@remainder(), parent))
+      catches_up(done, waiting, parent.size)
+        and is_balanced_where_possible(done, waiting, parent.size)
+    }
+  } by {
+    proportion.catching_up_is_best(
+      inside(@handed_out(), parent),
+      inside(@remainder(), parent),
+      parent.size,
+    )
+  }
+
+  Difference { changes, add, withdraw } = @compare(latest)
+  method: Method = if latest.size > longest_standard_list { :quick } else { :standard }
+  proof revision_gives_the_list(self, latest, add, withdraw)
+  if not changes.is_empty() { @redraw(edit rng, add, withdraw, method) }
+  changes
+}
+
+// `add` and `withdraw` are the revision that makes the changes, so a moved record is in both.
+data Difference { changes: Changes, add: List<Record>, withdraw: List<Text> }
+
+fn Order.compare(self, latest: [Record]) -> Difference fails Problem {
+  claim if has_distinct_ids(latest) {
+    succeeds
+  } else {
+    fails :duplicate_id(id) and repeats_id(latest, id)
+  }
+
+  claim if succeeds { result.changes.is_between(@records, latest) }
+  claim if succeeds {
+    result.changes.is_empty() == has_same_records(@records, latest)
+  }
+
+  claim if succeeds {
+    result.add == latest.filter(record => not @records.has(record))
+      and result.withdraw
+        == @records.filter(record => not latest.has(record)).map(record => record.id)
+  }
+
   listed = positions_of(latest)
   incoming = missing_from(@records, @positions, latest)
   outgoing = missing_from(latest, listed, @records)
@@ -411,13 +494,32 @@ pub fn Order.update(edit self, latest: [Record], edit rng: Rng) -> Changes fails
     withdrawn: ids_of(outgoing.filter(record => not listed.has(record.id))),
   }
 
-  method: Method = if latest.size > longest_standard_list { :quick } else { :standard }
-  if not changes.is_empty() { @redraw(edit rng, incoming, ids_of(outgoing), method) }
-  changes
+  proof filter_twice(
+    latest,
+    record => not @records.has(record),
+    record => not @positions.has(record.id),
+    record => not has_id(@records, record.id),
+  )
+  proof filter_twice(
+    latest,
+    record => not @records.has(record),
+    record => @positions.has(record.id),
+    record => has_id(@records, record.id) and not @records.has(record),
+  )
+  proof filter_twice(
+    @records,
+    record => not latest.has(record),
+    record => not listed.has(record.id),
+    record => not has_id(latest, record.id),
+  )
+  Difference { changes, add: incoming, withdraw: ids_of(outgoing) }
 }
 
 // Returns those of `others` that aren't in `records` with the same categories.
 fn missing_from(records: [Record], positions: Map<Text, Size>, others: [Record]) -> List<Record> {
+  proved require is_index_of(positions, records)
+  claim result == others.filter(other => not records.has(other))
+
   others.filter(other => not (positions.get(other.id) is some(at) and records[at] == other))
 }
 
@@ -425,6 +527,38 @@ fn ids_of(records: [Record]) -> List<Text> { records.map(record => record.id) }
 
 fn Order.redraw(edit self, edit rng: Rng, add: [Record], withdraw: [Text], method: Method)
     fails Problem {
+  spec wanted = (old self).remainder().filter(record => not withdraw.has(record.id)) + add
+
+  claim succeeds
+    == ((old self).can_withdraw(withdraw) and has_distinct_ids((old self).handed_out() + wanted))
+
+  claim if not (old self).can_withdraw(withdraw)
+      and every id in withdraw { has_id(old @records, id) } {
+    fails :already_handed_out(id) and withdraw.has(id) and has_id(@handed_out(), id)
+  }
+
+  claim if fails { identical(self, old self) and identical(rng, old rng) }
+  claim @handed_out() == (old self).handed_out()
+  claim if succeeds { is_permutation(@remainder(), wanted) }
+  claim if succeeds { has_same_records(@records, (old self).handed_out() + wanted) }
+  claim if succeeds {
+    every record in @records {
+      @intake_of(record.id)
+        == if has_id(add, record.id) { @handed_out_count } else { (old self).intake_of(record.id) }
+    }
+  }
+
+  claim if succeeds {
+    (drawn, rng_after) = draw((old self).handed_out(), wanted, old rng, method)
+    identical(@remainder(), drawn[..]) and identical(rng, rng_after)
+  }
+
+  claim if succeeds {
+    every parent: List<Text> {
+      catches_up(inside(@handed_out(), parent), inside(@remainder(), parent), parent.size)
+    }
+  }
+
   waiting = @remainder_without(withdraw) + add
   check_ids(@handed_out() + waiting)
   remainder = nesting.arrange(@handed_out(), waiting, edit rng, method)
@@ -490,7 +624,11 @@ fn check_ids(records: [Record]) fails Problem {
 // A repeated id is refused, since it may be one record that would be reviewed twice.
 fn positions_of(records: [Record]) -> Map<Text, Size> fails Problem {
   claim succeeds == has_distinct_ids(records)
-  claim if succeeds { is_index_of(result, records) }
+  claim if succeeds {
+    is_index_of(result, records)
+  } else {
+    fails :duplicate_id(id) and repeats_id(records, id)
+  }
 
   var positions = Map<Text, Size>()
   positions.reserve(records.size)
@@ -504,8 +642,8 @@ fn positions_of(records: [Record]) -> Map<Text, Size> fails Problem {
 }
 
 // This is for claims, which can't make a call that edits its argument.
-fn draw(done: [Record], waiting: [Record], take rng: Rng) -> (List<Record>, Rng) {
-  remainder = nesting.arrange(done, waiting, edit rng)
+fn draw(done: [Record], waiting: [Record], take rng: Rng, method: Method) -> (List<Record>, Rng) {
+  remainder = nesting.arrange(done, waiting, edit rng, method)
   (remainder, rng)
 }
 
@@ -516,6 +654,35 @@ spec fn is_index_of(positions: Map<Text, Size>, records: [Record]) -> Bool {
 
 spec fn has_id(records: [Record], id: Text) -> Bool {
   any record in records { record.id == id }
+}
+
+// Whether each list has its own kind of change, in the right order.
+pub spec fn Changes.is_between(self, before: [Record], latest: [Record]) -> Bool {
+  added = latest.filter(record => not has_id(before, record.id))
+  moved = latest.filter(record => has_id(before, record.id) and not before.has(record))
+  withdrawn = before.filter(record => not has_id(latest, record.id))
+  @added == added.map(record => record.id)
+    and @moved == moved.map(record => record.id)
+    and @withdrawn == withdrawn.map(record => record.id)
+}
+
+pub spec fn Changes.names_each_change_once(self, before: [Record], after: [Record]) -> Bool {
+  every id: Text {
+    (@added + @moved + @withdrawn).count(named => named == id)
+      == Int(with_id(before, id) != with_id(after, id))
+  }
+}
+
+spec fn with_id(records: [Record], id: Text) -> Record? {
+  records.first_where(record => record.id == id)
+}
+
+spec fn repeats_id(records: [Record], id: Text) -> Bool {
+  records.count(record => record.id == id) > 1
+}
+
+pub spec fn has_same_records(first: [Record], second: [Record]) -> Bool {
+  (every record in first { second.has(record) }) and every record in second { first.has(record) }
 }
 
 pub spec fn has_distinct_ids(records: [Record]) -> Bool {
