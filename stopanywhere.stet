@@ -372,6 +372,7 @@ pub fn Order.revise(edit self, edit rng: Rng, add: [Record] = [], withdraw: [Tex
       )
     }
   } by {
+    // This follows from the claim above.
     proportion.catching_up_is_best(
       inside(@handed_out(), parent),
       inside(@remainder(), parent),
@@ -386,9 +387,6 @@ pub fn Order.revise(edit self, edit rng: Rng, add: [Record] = [], withdraw: [Tex
       and is_balanced_throughout(old @records) {
     is_balanced_throughout(@records)
   } by {
-    prove identical(wanted, (old self).remainder())
-    prove identical((old self).handed_out() + (old self).remainder(), old @records)
-    prove identical(@handed_out() + @remainder(), @records)
     proportion.redraw_keeps_balance(@handed_out(), (old self).remainder(), @remainder())
   }
 
