@@ -37,6 +37,7 @@ demo/main.stet does the same with ten thousand records.
 | `records`, `handed_out()`, `remainder()` | The whole order, and its two parts. |
 | `balance_at(cutoff)` | Lists each category's `count`, `size`, `share()` and `is_within_one()` after that many records. |
 | `revise(edit rng, add: records, withdraw: ids)` | Adds and withdraws records, and draws the remainder again. |
+| `update(latest, edit rng)` | Brings the order up to date from a list of all the records, and returns the ids that it `added`, `moved` and has `withdrawn`. |
 | `record_finding(id, amount)` | Gives a handed-out record a finding, from -10^12 to 10^12. Any but 0 is an error, and a second replaces the first. |
 | `findings()`, `finding_for(id)` | All the findings, in their records' order, or one record's. |
 | `intake_of(id)` | How many records had been handed out when this one was last added or moved. |
@@ -45,6 +46,46 @@ demo/main.stet does the same with ten thousand records.
 | `Order.restore(handed_out, remainder)` | Picks up an order from just its two parts, with no findings and every intake 0. |
 
 A call that's refused fails with a `Problem`, which names the id or the cutoff.
+
+## Updating from your latest list
+```stet
+import random
+import audit/stopanywhere { Order, Record }
+
+fn main() {
+  last_week = [
+    Record { id: "1", categories: ["North", "Leeds"] },
+    Record { id: "2", categories: ["North", "York"] },
+    Record { id: "3", categories: ["South", "Bath"] },
+  ]
+
+  this_week = [
+    Record { id: "4", categories: ["West"] },
+    Record { id: "3", categories: ["South", "Wells"] },
+    Record { id: "1", categories: ["North", "Leeds"] },
+  ]
+
+  var rng = random.new(2027)
+  var order = Order.new(last_week, edit rng)
+  changes = order.update(this_week, edit rng)
+  for id in changes.added { Console.print("added {id}") }  // 4
+  for id in changes.moved { Console.print("moved {id}") }  // 3
+  for id in changes.withdrawn { Console.print("withdrew {id}") }  // 2
+}
+```
+
+Records are matched by id, wherever they come in the list, and one is moved if its categories differ in any way. The result is a `Changes`, whose `added` and `moved` go by the list's order, and whose `withdrawn` goes by where those records stood in the order.
+
+Added and moved records get a new intake. The remainder is drawn again, once, and catches up as after any revision. If nothing differs, then `changes.is_empty()`, nothing is drawn and no random numbers are used.
+
+A refusal names the id, and changes neither the order nor the generator.
+- **A list that repeats an id** is refused with `duplicate_id`, even if the copies are alike.
+- **A list that leaves out a record you've been handed, or gives it other categories,** is refused with `already_handed_out`. That record can't be withdrawn, and a move would withdraw it from its category. To go on, put it in the list as it is in `handed_out()`. This does so for all of them:
+  ```stet
+  done = Set.of(order.handed_out().map(record => record.id))
+  latest = order.handed_out() + this_week.filter(record => not done.has(record.id))
+  changes = order.update(latest, edit rng)
+  ```
 
 ## Recording, reporting and saving
 ```stet
@@ -120,6 +161,8 @@ For its estimates, a row is split by intake, and then by category, level by leve
 
 In those two rows, a rare record had from about 0.7 to 1.3 times a fair chance of being in a prefix, and with other sizes we've seen about half. A lean adds up over parents of the same shape. Take 50 offices of 200 records, hand out 100, withdraw another 100 at random, and stop at 950. Over 300 seeds, offices like the second row gave 47.6 records of the rare kinds, for a share of 47.5. Offices like the fourth gave 128, for a share of 133.
 
+An update is a revision, so all of this goes for it too. But to keep to its time, one from a list of over 50,000 records draws a parent at most ten times, and not fifty. The first three rows then lean by up to 0.01, 0.03 and 0.07.
+
 ## How long it takes
 These are for an optimized build on one core. The offices are of uneven sizes.
 
@@ -138,6 +181,8 @@ These are for an optimized build on one core. The offices are of uneven sizes.
 - **It also grows, far more slowly, with the records times the number of children.** So for very many records, a category for each is slower still: 4 s for 100,000, and 40 s for 300,000. A revision that leaves so many out of balance can take over ten times as long.
 - **A revision may draw a parent up to fifty times** to keep its chances even, if its children have up to six sizes. So its time varies from seed to seed.
 
+An update from 300,000 records in 2,000 offices takes 0.5 to 2 s, even if nothing has been handed out. The slowest that we've found takes about 5 s, and has six sizes of office under one parent. A list of over 50,000 records is drawn by a quicker method than the table's, so a seed may not give the order that it would in a revision by hand.
+
 With 300,000 records in 2,000 offices, recording 100,000 findings one by one and then reporting takes 0.5 s. A report on 1,000,000 records takes 1.2 s.
 
 ## What's proved
@@ -155,8 +200,11 @@ These hold for any records, any depth of categories and any random numbers, for 
 - If every row of a balance is within one, then no category, and no parent's own records, are a whole record from their share.
 - An order that's restored from two parts has just those. Like a fresh one, it has no findings, and every intake is 0.
 - A finding is refused only for an unknown id, a waiting record or an amount out of range, checked in that order. The refusal names the id and changes nothing. Otherwise just that record's finding changes. `findings()` lists them all, in their records' order.
-- Findings never affect the order or what a revision draws, and no other call loses or changes one.
+- Findings never affect the order or what a revision or an update draws, and no other call loses or changes one.
 - A revision gives the records that it adds or moves the number handed out as their intake, and the others keep theirs.
+- An update leaves the order with just the list's records. It's refused just if the list repeats an id, or else leaves out or moves a handed-out record. The refusal names such an id, and changes neither the order nor the generator.
+- An update's three lists name every record that it added, moved or withdrew, each once, in the right list and order, and no other. Added and moved records get the number handed out as their intake, and the others keep theirs.
+- If anything differs, an update's remainder catches up by the two rules above for a revised one. If nothing does, the order and the generator are as they were. So giving the same records twice running changes nothing the second time, however they're listed.
 - Any order can be saved whole as JSON and restored, with the same two parts, findings and intakes. A save is refused just if it has a repeated id, a finding that would be refused, or an intake that's out of range or for an unknown id.
 - A report's cutoff and gap are right, and its rows are the whole order's and then the balance's. Each has its true size, and the true count, errors and total of its findings before the gap. A finding after the gap changes nothing in a report.
 - A row has estimates just if its count is above 0, and otherwise has no limit and is all unrepresented. A limit is no less than the errors found, and no more than those plus the records that weren't counted. Beyond that, these four figures are only tested.
@@ -166,10 +214,11 @@ These hold for any records, any depth of categories and any random numbers, for 
 - That a fresh order's estimates average the truth, over 10,000 seeds for one shape, and that every estimate is the truth once every record has a finding.
 - The limit's value, whose chances are worked out in floating point. It's compared with exact arithmetic for every sample of up to 42 records, and for some large ones, including chances within 10^-11 of the line.
 - That chances are equal in a fresh order. For small parents, tests work the chances out by following every way that the draw can go. For whole orders, they count over many seeds, for chosen and generated shapes.
+- That an update of up to 50,000 records draws just what one revision by hand would, and that the quicker method for a longer list gives equal chances before anything has been handed out.
 - How even the chances are after revisions, which is measured for some chosen sizes of category.
-- That 10,000 records in 200 offices take under a second, and 300,000 in 2,000 offices under a minute, and that 100,000 findings and a report on those take under ten seconds (test/speed.stet).
+- That 10,000 records in 200 offices take under a second, and 300,000 in 2,000 offices under a minute, and that an update of those, or 100,000 findings and a report on them, take under ten seconds (test/speed.stet).
 - That a seed repeats its order.
 - That categories which are short catch up together, and not one after another.
 - That the memory for making or revising an order keeps in step with its records, however deep they are.
-- `share()`, that a balance is sorted, and which id or cutoff a refusal names, apart from a finding's.
+- `share()`, that a balance is sorted, and which id or cutoff a refusal names, apart from a finding's. For an update, that's which id it names if several are at fault.
 - That calls return. Indexes and overflow are checked at run time.
