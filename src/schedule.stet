@@ -35,6 +35,7 @@ pub fn turns(quotas: [Quota], start: Size, phases: [F64], plan: [Size] = []) -> 
 
   total: Size = start + quotas.sum(quota => quota.left())
   var scheduler = Scheduler.new(quotas, start, total), chosen = List<Size>()
+  var wanted = List.filled_by(quotas.size, index => wanted_at(quotas[index], phases[index]))
   for now in start..total {
     invariant scheduler.slack.now == now and scheduler.total == total and chosen.size == now - start
     invariant is_after(scheduler.quotas, quotas, chosen)
@@ -50,8 +51,9 @@ pub fn turns(quotas: [Quota], start: Size, phases: [F64], plan: [Size] = []) -> 
 
     spec before = scheduler
     proof plan_may_go_on(scheduler, quotas, chosen, plan, start)
-    index = scheduler.choose(phases, plan.get(chosen.size))
+    index = scheduler.choose(wanted, plan.get(chosen.size))
     scheduler.give_turn(index)
+    wanted[index] = wanted_at(scheduler.quotas[index], phases[index])
     chosen.push(index)
     prove is_after(scheduler.quotas, quotas, chosen)
     prove if start == 0 { is_fair(chosen, quotas, total) } by {
@@ -64,6 +66,9 @@ pub fn turns(quotas: [Quota], start: Size, phases: [F64], plan: [Size] = []) -> 
 
   chosen
 }
+
+// Returns when the category would like its next turn. A parent's turns run from time 0 to time 1.
+fn wanted_at(quota: Quota, phase: F64) -> F64 { (F64(quota.taken) + phase) / F64(quota.size) }
 
 type Scheduler { quotas: List<Quota>, total: Size, slack: Slack }
   claim @slack.spare.size == @total + 1
@@ -88,8 +93,8 @@ fn Scheduler.new(quotas: [Quota], start: Size, total: Size) -> Scheduler {
 
 // Of the categories that may take the next turn, returns the planned one, or else the one that
 // wants it soonest.
-fn Scheduler.choose(self, phases: [F64], planned: Size?) -> Size {
-  proved require @slack.now < @total and phases.size == @quotas.size
+fn Scheduler.choose(self, wanted: [F64], planned: Size?) -> Size {
+  proved require @slack.now < @total and wanted.size == @quotas.size
   claim result < @quotas.size and @may_take_turn(@quotas[result])
   claim if planned is some(index) and index < @quotas.size and @may_take_turn(@quotas[index]) {
     result == index
@@ -107,9 +112,9 @@ fn Scheduler.choose(self, phases: [F64], planned: Size?) -> Size {
       every earlier in 0..index { not @may_take_turn(@quotas[earlier]) }
     }
 
-    if @allows(quota, tight) {
-      wanted = (F64(quota.taken) + phases[index]) / F64(quota.size)
-      if best is none or wanted < soonest { (best, soonest) = (index, wanted) }
+    // This runs for each category in each turn, and the time alone rules out nearly all of them.
+    if (best is none or wanted[index] < soonest) and @allows(quota, tight) {
+      (best, soonest) = (index, wanted[index])
     }
   }
 
