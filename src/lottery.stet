@@ -25,15 +25,36 @@ data Category { size: Size, first_ticket: Size, is_bundle: Bool = false }
 // `entrants` has the categories that aren't members, and one that stands for those that are.
 data Bundle { ticket: Size, members: List<Category>, entrants: List<Category> }
 
-// Returns the index of the category that gets each turn. `toss(wins, tries)` has to return true
-// with a chance of `wins` in `tries`. `least_bundle` is the fewest categories to make a bundle of,
-// or none for no bundles.
-pub fn draw(sizes: [Size], toss: fn(Size, Size) -> Bool, least_bundle: Size? = none) -> List<Size> {
+// A schedule whose turns `from..to` are still to be drawn. The stakes can be added in any order, so
+// leaving those until last changes no chances. `held` joins the turns before them to the rest.
+pub type Draft { stakes: Stakes, from: Size, to: Size, held: List<Edge> }
+
+// `toss(wins, tries)` has to return true with a chance of `wins` in `tries`. `least_bundle` is the
+// fewest categories to make a bundle of, or none for no bundles.
+pub fn Draft.new(
+  sizes: [Size],
+  from: Size,
+  to: Size,
+  toss: fn(Size, Size) -> Bool,
+  least_bundle: Size? = none,
+) -> Draft {
   require every size in sizes { size > 0 }
+  require from <= to <= sizes.sum()
   require if least_bundle is some(least) { least > 1 }
 
   var stakes = Stakes.new(sizes, least_bundle)
-  stakes.add_turns(stakes.categories, 0, stakes.total, toss)
+  stakes.add_turns(stakes.categories, 0, from, toss)
+  held = stakes.hold_back(stakes.categories, 0, from)
+  stakes.add_turns(stakes.categories, to, stakes.total, toss)
+  Draft { stakes, from, to, held }
+}
+
+// Returns the index of the category that gets each turn. Each call draws the open turns afresh,
+// and with them whether a ticket that spans them is paired before or after.
+pub fn Draft.finish(self, toss: fn(Size, Size) -> Bool) -> List<Size> {
+  var stakes = copy @stakes
+  stakes.add_turns(stakes.categories, @from, @to, toss)
+  for edge in @held { stakes.forest.add(edge, toss) }
   stakes.winners()
 }
 

@@ -4,7 +4,7 @@
 // pool. They share out the pool's turns in rounds, with one turn each in every round. That keeps
 // each of them within one record of its share, if the pool is.
 import random { Rng }
-import ./lottery
+import ./lottery { Draft }
 import ./quota { Quota }
 
 // Each pool about halves the chance that a draw agrees with the turns that were taken. This and
@@ -13,9 +13,12 @@ const most_pools = 6
 
 // Both keep the balance, and give exactly equal chances until a turn has been taken. But a seed
 // gives each its own plan, so a call that changed its method would no longer repeat old orders.
-pub table Method | least_bundle: Size? | most_draws: Size {
-  standard       | none                | 50
-  quick          | 8                   | 10
+//
+// `reach` is how many turns on each side of the last one taken are drawn again for each try, or
+// none for all of them. In the shapes that we measured, 32 found a plan as often as all did.
+pub table Method | least_bundle: Size? | most_draws: Size | reach: Size? {
+  standard       | none                | 50               | none
+  quick          | 8                   | 10               | 32
 }
 
 // `members` are the indexes of the quotas that have one size, and `quota` is their sum.
@@ -38,8 +41,11 @@ pub fn draw(quotas: [Quota], edit rng: Rng, method: Method = :standard) -> List<
   if not pools.all(pool => pool.quota.is_within_one(start, total)) { return [] }
 
   sizes = pools.map(pool => pool.quota.size)
+  reach = method.reach else total
+  (from, to) = (max(start - reach, 0), min(start + reach, total))
+  draft = Draft.new(sizes, from, to, (wins, tries) => rng.below(tries) < wins, method.least_bundle)
   for _ in 0..method.most_draws {
-    turns = lottery.draw(sizes, (wins, tries) => rng.below(tries) < wins, method.least_bundle)
+    turns = draft.finish((wins, tries) => rng.below(tries) < wins)
     if agrees_with(turns[..start], pools) {
       var rounds = pools.map(pool => draw_rounds(pool.members, quotas, edit rng))
       return turns[start..].map(pool => rounds[pool].pop() else panic("each turn has a record"))

@@ -47,6 +47,22 @@ test "a quick plan gives each of fourteen sizes its chance of every turn" {
   }
 }
 
+// Whole draws find one 87% of the time in ten tries, and 54% in two.
+test "a quick plan is usually found partway through a long parent with rare categories" {
+  set_time_limit(120s)
+  var rng = random.new(1), found = 0
+  for _ in 0..500 {
+    var quotas = [490, 4, 3, 2, 1].map(size => Quota { size, taken: 0 })
+    for turn in draw(quotas, edit rng)[..151] { quotas[turn].taken += 1 }
+    plan = draw(quotas, edit rng, :quick)
+    if plan.is_empty() { continue }
+    expect_followed(quotas, plan)
+    found += 1
+  }
+
+  expect found > 400
+}
+
 test "there's no plan for categories that have to catch up, even if their pool needn't" {
   var rng = random.new(1)
   expect draw([Quota { size: 4, taken: 2 }, Quota { size: 4, taken: 0 }], edit rng) == []

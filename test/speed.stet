@@ -63,6 +63,30 @@ fn is_updated_in_time(records: [Record], handed_out: Size) -> Bool {
   changes.added.size == waiting.size.ceil_div(10) and is_settled and taken < 10s
 }
 
+// Says whether an update that replaces one record takes under ten seconds. That leaves the order in
+// balance, so each parent at each of the four levels looks for a draw that agrees with it.
+fn is_nested_update_in_time() -> Bool {
+  var latest = List<Record>()
+  for office in 0..2_000 {
+    path = [office % 6, office / 6 % 6, office / 36 % 6, office / 216]
+    for _ in 0..65 + 9 * path.sum(number => number % 6) {
+      latest.push(Record { id: "{latest.size}", categories: path.map(number => "{number}") })
+    }
+  }
+
+  var rng = random.new(1), order = Order.restore([], [])
+  _ = order.update(latest, edit rng)
+  _ = order.hand_out(43_001)
+  latest = copy order.records
+  latest[latest.size - 1].id = "new"
+  rng.shuffle(edit latest)
+  started = Clock.monotonic()
+  changes = order.update(latest, edit rng)
+  taken = Clock.monotonic() - started
+  Console.print("{latest.size} records, in four levels: updated in {taken}")
+  changes.added == ["new"] and taken < 10s
+}
+
 fn main() -> u8 {
   results = [
     is_in_time(records_in(1, 200, (_, office) => 1 + office % 120), 1s),
@@ -81,6 +105,7 @@ fn main() -> u8 {
       records_in(1, 2_000, (_, office) => if office < 4 { 1 + office } else { 150 + office % 2 }),
       1,
     ),
+    is_nested_update_in_time(),
   ]
 
   if results.has(false) { 1 } else { 0 }
