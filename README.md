@@ -161,7 +161,7 @@ For its estimates, a row is split by intake, and then by category, level by leve
 
 In those two rows, a rare record had from about 0.7 to 1.3 times a fair chance of being in a prefix, and with other sizes we've seen about half. A lean adds up over parents of the same shape. Take 50 offices of 200 records, hand out 100, withdraw another 100 at random, and stop at 950. Over 300 seeds, offices like the second row gave 47.6 records of the rare kinds, for a share of 47.5. Offices like the fourth gave 128, for a share of 133.
 
-An update is a revision, so all of this goes for it too. But to keep to its time, one from a list of over 50,000 records draws a parent at most ten times, and not fifty. The first three rows then lean by up to 0.01, 0.03 and 0.07.
+An update is a revision, so all of this goes for it too. But to keep to its time, one from a list of over 50,000 records tries a parent at most ten times, and not fifty, and each try only draws the turns near the last one taken. The first three rows then lean by up to 0.02, 0.07 and 0.10, and we've seen 0.13 with six sizes in a parent of 1,000 records.
 
 ## How long it takes
 These are for an optimized build on one core. The offices are of uneven sizes.
@@ -181,7 +181,7 @@ These are for an optimized build on one core. The offices are of uneven sizes.
 - **It also grows, far more slowly, with the records times the number of children.** So for very many records, a category for each is slower still: 4 s for 100,000, and 40 s for 300,000. A revision that leaves so many out of balance can take over ten times as long.
 - **A revision may draw a parent up to fifty times** to keep its chances even, if its children have up to six sizes. So its time varies from seed to seed.
 
-An update from 300,000 records in 2,000 offices takes 0.5 to 2 s, even if nothing has been handed out. The slowest that we've found takes about 5 s, and has six sizes of office under one parent. A list of over 50,000 records is drawn by a quicker method than the table's, so a seed may not give the order that it would in a revision by hand.
+An update from 300,000 records in 2,000 offices usually takes 1 to 2 s. The slowest that we've found takes about 3 s, and has offices of 773 sizes under one parent, with nothing handed out. A list of over 50,000 records is drawn by a quicker method than the table's, so a seed may not give the order that it would in a revision by hand.
 
 With 300,000 records in 2,000 offices, recording 100,000 findings one by one and then reporting takes 0.5 s. A report on 1,000,000 records takes 1.2 s.
 
