@@ -186,39 +186,59 @@ An update from 300,000 records in 2,000 offices usually takes 1 to 2 s. The slow
 With 300,000 records in 2,000 offices, recording 100,000 findings one by one and then reporting takes 0.5 s. A report on 1,000,000 records takes 1.2 s.
 
 ## What's proved
-These hold for any records, any depth of categories and any random numbers, for every call that returns.
+These hold for any records, any depth of categories and any random numbers, for every call that returns. They don't say that the order is random, or that an estimate or a limit can be trusted. The next section covers those.
+
+In the rules on shares, the records that stop at a parent count as one more of its categories.
+
+**Orders**
 - A fresh order has every record exactly once, and is refused only if an id is repeated. No order ever has an id twice.
-- In a fresh order, each category's count in any prefix is less than one record away from its share of its parent's count. So is the count of the records that stop at a parent, taken together.
+- In a fresh order, each category's count in any prefix is less than one record away from its share of its parent's count.
 - Records are handed out in order, and no call changes, moves or takes back one that has been.
-- A revised remainder has exactly the records that were waiting, less those withdrawn, plus those added. A revision is refused only for an id that's unknown, already handed out or repeated, and then leaves the order as it was.
-- A call that's refused uses no random numbers.
-- These hold at every cutoff of a revised remainder, inside every parent. Shares are by the new totals, and the records that stop at the parent count as one more category.
+- A refused call changes nothing, and uses no random numbers.
+
+**Revisions**
+- A revised remainder has exactly the records that were waiting, less those withdrawn, plus those added. A revision is refused only for an id that's unknown, already handed out or repeated.
+- The remainder catches up. These hold at each of its cutoffs, inside every parent, with shares by the new totals.
   - A category that has had a record from the remainder is less than one record above its share. If a sibling is a whole record short, it isn't above its share at all.
   - The parent's categories are all within one record of their shares, if any order of the remainder could have them so at the same count of the parent's records.
 - If an order is in balance at every cutoff, as a fresh one is, it still is after a revision that adds and withdraws nothing.
-- The balance at a cutoff has one row for each category that has records, one marked row for each parent that has both records of its own and children, and no others. Each has its true counts and its parent's, and `is_within_one()` is exact.
-- If every row of a balance is within one, then no category, and no parent's own records, are a whole record from their share.
-- An order that's restored from two parts has just those. Like a fresh one, it has no findings, and every intake is 0.
-- A finding is refused only for an unknown id, a waiting record or an amount out of range, checked in that order. The refusal names the id and changes nothing. Otherwise just that record's finding changes. `findings()` lists them all, in their records' order.
+- Added and moved records get the number handed out as their intake, and the others keep theirs.
+
+**Updates**
+- An update leaves the order with just the list's records. It's refused if the list repeats an id, or leaves out or moves a handed-out record, and for nothing else. The refusal names such an id.
+- Its three lists name every record that it added, moved or withdrew, each once, in the right list and order, and no other.
+- If anything differs, the remainder catches up and the intakes are set, as in a revision.
+- If nothing differs, the order and the generator are as they were. So giving the same records twice running changes nothing the second time, however they're listed.
+
+**Balances**
+- A balance has one row for each category that has records, one marked row for each parent that has both records of its own and children, and no others. Each has its true counts and its parent's, and `is_within_one()` is exact.
+- If every row is within one, then no category is a whole record from its share.
+
+**Findings and reports**
+- A finding is refused only for an unknown id, a waiting record or an amount out of range, checked in that order, and the refusal names the id. Otherwise it's recorded, and no other finding changes. `findings()` lists them all, in their records' order.
 - Findings never affect the order or what a revision or an update draws, and no other call loses or changes one.
-- A revision gives the records that it adds or moves the number handed out as their intake, and the others keep theirs.
-- An update leaves the order with just the list's records. It's refused just if the list repeats an id, or else leaves out or moves a handed-out record. The refusal names such an id, and changes neither the order nor the generator.
-- An update's three lists name every record that it added, moved or withdrew, each once, in the right list and order, and no other. Added and moved records get the number handed out as their intake, and the others keep theirs.
-- If anything differs, an update's remainder catches up by the two rules above for a revised one. If nothing does, the order and the generator are as they were. So giving the same records twice running changes nothing the second time, however they're listed.
-- Any order can be saved whole as JSON and restored, with the same two parts, findings and intakes. A save is refused just if it has a repeated id, a finding that would be refused, or an intake that's out of range or for an unknown id.
 - A report's cutoff and gap are right, and its rows are the whole order's and then the balance's. Each has its true size, and the true count, errors and total of its findings before the gap. A finding after the gap changes nothing in a report.
-- A row has estimates just if its count is above 0, and otherwise has no limit and is all unrepresented. A limit is no less than the errors found, and no more than those plus the records that weren't counted. Beyond that, these four figures are only tested.
+- A row whose count is 0 has no estimates or limit, and is all unrepresented. Every other row has estimates.
+- If a row has a limit, it's no less than the errors found, and no more than those plus the records that weren't counted.
+
+**Saving**
+- Any order can be saved whole as JSON and restored, with the same handed-out records, remainder, findings and intakes.
+- `restore_whole` refuses a save that has a repeated id, a finding that would be refused, or an intake that's out of range or for an unknown id. It accepts any other.
+- An order that's restored from two parts has just those. Like a fresh one, it has no findings, and every intake is 0.
 
 ## What's only tested
-- The estimates, the unrepresented records and which rows have a limit. They're compared with cases worked by hand, and with a slow model over generated runs of calls.
+- The estimates' values, the unrepresented records and which rows have a limit. They're compared with cases worked by hand, and with a slow model over generated runs of calls.
 - That a fresh order's estimates average the truth, over 10,000 seeds for one shape, and that every estimate is the truth once every record has a finding.
 - The limit's value, whose chances are worked out in floating point. It's compared with exact arithmetic for every sample of up to 42 records, and for some large ones, including chances within 10^-11 of the line.
 - That chances are equal in a fresh order. For small parents, tests work the chances out by following every way that the draw can go. For whole orders, they count over many seeds, for chosen and generated shapes.
 - That an update of up to 50,000 records draws just what one revision by hand would, and that the quicker method for a longer list gives equal chances before anything has been handed out.
 - How even the chances are after revisions, which is measured for some chosen sizes of category.
 - That 10,000 records in 200 offices take under a second, and 300,000 in 2,000 offices under a minute, and that an update of those, or 100,000 findings and a report on them, take under ten seconds (test/speed.stet).
-- That a seed repeats its order.
+- That a seed repeats its order, and that a saved generator goes on where it left off.
+- That handing out records and recording findings leave the intakes alone.
 - That categories which are short catch up together, and not one after another.
 - That the memory for making or revising an order keeps in step with its records, however deep they are.
 - `share()`, that a balance is sorted, and which id or cutoff a refusal names, apart from a finding's. For an update, that's which id it names if several are at fault.
 - That calls return. Indexes and overflow are checked at run time.
+
+**That a limit holds at 95% is neither proved nor tested.** It's worked out for a simple random sample, which this order isn't. REVIEWS.md has two cases where it's often too low: after an update from over 50,000 records that brings in new offices, and after withdrawing records that are cleaner than the rest. The second also makes the estimates too low.
