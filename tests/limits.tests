@@ -1,6 +1,6 @@
 // The upper limit mustn't falsely reassure, however the records have come and gone.
 import random
-import /src/samples { batch, ids }
+import /src/samples { Place, batch, ids, records_at }
 import /stopanywhere { Order, Record }
 
 fn review(edit order: Order, count: Size, errors: Set<Text>) {
@@ -22,4 +22,39 @@ test "the limit still holds at 95% after an export drops only clean records" {
   }
 
   expect too_low <= 30
+}
+
+type Few = Int where 1 <= it <= 30
+type Batches = List<(Place, Few)> where 1 <= it.size <= 3
+
+// Each takes some of the waiting records away, and either moves them to a place or withdraws them.
+type Removals = List<(Few, Place?)> where it.size <= 3
+
+// Nothing is known of a waiting record, so its leaving is no reason to think better of the others.
+test "withdrawing or moving records only lowers a limit if too few are left to hold it" (
+  batches: Batches,
+  reviewed: Few,
+  removals: Removals,
+  seed: Int,
+) {
+  records = records_at(batches.flat_map(((place, size)) => List.filled(size, place)))
+  var rng = random.new(seed)
+  var order = Order.new(records, edit rng)
+  review(edit order, reviewed, errors: Set.of(ids(records.filter(_ => rng.below(8) == 0))))
+  before = order.report()
+  for (count, place) in removals {
+    leaving = ids(order.remainder().first_items(count))
+    moved = leaving.filter_map(id => Record { ..records_at([try place])[0], id })
+    order.revise(edit rng, add: moved, withdraw: leaving)
+  }
+
+  for row in order.report().rows {
+    was = before.rows.first_where(each => {
+      each.category == row.category and each.stops_here == row.stops_here
+    })
+
+    if row.upper_limit is some(limit) and was?.upper_limit is some(old_limit) {
+      expect limit >= min(old_limit, row.errors + row.size - row.count)
+    }
+  }
 }
