@@ -19,6 +19,7 @@
 13. An update's three lists name every record that was added, moved or withdrawn, each once, and no other.
 14. A record that's the same in my list and the order keeps its intake.
 15. Giving the same records twice running changes nothing the second time, however they're listed, and uses no random numbers.
+16. A row's departures are exactly the withdrawals and moves from it since the first record was handed out, whether by hand or by update, and through any whole save.
 
 ## Other rules
 - A record that has been handed out can't be withdrawn or moved. The whole revision is refused, and the failure names the record.
@@ -37,7 +38,9 @@
 - A restored order is taken as it was saved. Its ids are checked, and its balance isn't.
 - A finding is a whole number from -10^12 to 10^12, for a handed-out record, and a second replaces the first. An unknown id, a waiting record or an amount out of range is refused, checked in that order.
 - A record's intake is how many records had been handed out when it was last added or moved. One that's withdrawn and added again gets a new intake, even in the same category.
+- A record that's withdrawn and added again is a departure, even in the same category.
+- A category keeps its departures while it has no row. So do a parent's own records, including those that left before it had children.
 - A report estimates each row by intake and then by category, and gives no upper limit if any group in that split isn't within one.
 - In a report, a group whose count is 0 is split no further. So if it's pooled in a part that has findings, none of its records are unrepresented in the rows above it, even if it has offices. In its own row and theirs, they all are.
-- A whole save is refused for a repeated id, a finding that would be refused, or an intake below 0 or above the number of handed-out records before its record, checked in that order.
+- A whole save is refused for a repeated id, a finding that would be refused, an intake below 0 or above the number of handed-out records before its record, or a negative count of departures, checked in that order.
 - A record that has no intake in a save gets 0. An intake for an id that isn't in the order is refused as unknown.

@@ -12,6 +12,7 @@ part src/proofs/update
 import json { Json }
 import random { Rng }
 import ./src/balance
+import ./src/departures { Departures }
 import ./src/nesting
 import ./src/plans { Method }
 import ./src/proportion { catches_up, inside, is_balanced_throughout, is_balanced_where_possible }
@@ -37,17 +38,19 @@ pub fn Changes.is_empty(self) -> Bool {
 }
 
 // A whole order, as it's written in JSON. `findings` and `intakes` go by their records' ids, and a
-// record that isn't in `intakes` has an intake of 0. They're checked when the order is restored.
+// record that isn't in `intakes` has an intake of 0. `departures` go by all the categories that the
+// records had. They're checked when the order is restored.
 pub data SavedOrder {
   handed_out: List<Record>,
   remainder: List<Record>,
   findings: Map<Text, Int> = Map(),
   intakes: Map<Text, Int> = Map(),
+  departures: Map<List<Text>, Int> = Map(),
 }
 
 pub SavedOrder is Json { is_saved = true }
 
-// Why a call was refused, with the id or the cutoff that was at fault.
+// Why a call was refused, with the id, the cutoff or the category that was at fault.
 pub type Problem =
   | duplicate_id(Text)
   | unknown_id(Text)
@@ -56,6 +59,7 @@ pub type Problem =
   | not_handed_out(Text)
   | amount_out_of_range(Text)
   | intake_out_of_range(Text)
+  | negative_departures(List<Text>)
 
 pub Problem is Shown {
   fn text(self) -> Text {
@@ -67,6 +71,7 @@ pub Problem is Shown {
       :not_handed_out(id) => "the record \"{id}\" is waiting, so it can't have a finding"
       :amount_out_of_range(id) => "the finding for \"{id}\" isn't from -10^12 to 10^12"
       :intake_out_of_range(id) => "the record \"{id}\" has an intake that it couldn't have had"
+      :negative_departures(category) => "the departures from \"{category.join("/")}\" are negative"
     }
   }
 }
@@ -84,6 +89,9 @@ pub type Order {
 
   // The intakes that are above 0, by their records' ids.
   late_intakes: Map<Text, Size> = Map(),
+
+  // The withdrawals and moves since the first record was handed out.
+  departures: Departures = Map(),
 } where handed_out_count <= records.size
   // No id appears twice.
   claim has_distinct_ids(@records)
@@ -94,6 +102,7 @@ pub type Order {
   claim every id, intake in @late_intakes {
     @positions.get(id) is some(at) and 0 < intake <= min(at, @handed_out_count)
   }
+  claim every _, count in @departures { count >= 0 }
   // Nothing changes, moves or takes back a record that has been handed out.
   claim every method { (old self).handed_out().is_prefix_of(@handed_out()) }
   // Nothing but recording one adds, changes or loses a finding.
@@ -133,7 +142,7 @@ pub fn Order.new(records: [Record], edit rng: Rng) -> Order fails Problem {
 }
 
 // Picks up an order from its saved `handed_out()` and `remainder()`, without reordering them. It
-// has no findings, and every intake is 0.
+// has no findings or departures, and every intake is 0.
 //
 // Save the Rng with them. Revisions that each start from the same seed can pass over the same
 // records every time.
@@ -158,10 +167,11 @@ pub fn Order.save(self) -> SavedOrder {
     remainder: @remainder(),
     findings: Map.of_pairs(@amounts.map((id, amount) => (id, Int(amount)))),
     intakes: Map.of_pairs(@late_intakes.map((id, intake) => (id, Int(intake)))),
+    departures: @departures,
   }
 }
 
-// Picks up an order from what `save` returned, with its findings and intakes.
+// Picks up an order from what `save` returned, with its findings, intakes and departures.
 pub fn Order.restore_whole(saved: SavedOrder) -> Order fails Problem {
   claim succeeds == saved.is_sound()
   claim if succeeds { saved.describes(result) }
@@ -186,6 +196,11 @@ pub fn Order.restore_whole(saved: SavedOrder) -> Order fails Problem {
     if intake > 0 { order.late_intakes[id] = intake }
   }
 
+  for category, count in saved.departures {
+    if count < 0 { fail :negative_departures(category) }
+  }
+
+  order.departures = saved.departures
   order
 }
 
@@ -303,7 +318,7 @@ pub fn Order.report(self) -> Report {
   Report {
     cutoff: run.size,
     gap: @handed_out().get(run.size),
-    rows: report.rows(@records, intakes, run),
+    rows: report.rows(@records, intakes, run, @departures),
   }
 }
 
@@ -560,6 +575,7 @@ fn Order.redraw(edit self, edit rng: Rng, add: [Record], withdraw: [Text], metho
   waiting = @remainder_without(withdraw) + add
   check_ids(@handed_out() + waiting)
   remainder = nesting.arrange(@handed_out(), waiting, edit rng, method)
+  if @handed_out_count > 0 { departures.add(edit @departures, @waiting_among(withdraw)) }
   @replace_remainder(remainder, add)
 }
 
@@ -607,6 +623,11 @@ fn Order.remainder_without(self, ids: [Text]) -> List<Record> fails Problem {
 
   withdrawn = Set.of(ids)
   @remainder().filter(record => not withdrawn.has(record.id))
+}
+
+fn Order.waiting_among(self, ids: [Text]) -> List<Record> {
+  named = Set.of(ids)
+  @remainder().filter(record => named.has(record.id))
 }
 
 fn Order.position_of(self, id: Str) -> Size fails Problem {
@@ -699,13 +720,15 @@ pub spec fn Order.has_no_findings_or_late_records(self) -> Bool {
   }
 }
 
-// Whether no id is repeated, no finding would be refused, and every intake could have happened.
+// Whether no id is repeated, no finding would be refused, no count of departures is negative, and
+// every intake could have happened.
 pub spec fn SavedOrder.is_sound(self) -> Bool {
   records = @handed_out + @remainder
   has_distinct_ids(records)
     and (every id, amount in @findings {
       has_id(@handed_out, id) and amount.abs() <= 1_000_000_000_000
     })
+    and (every _, count in @departures { count >= 0 })
     and every id, intake in @intakes {
       any at, record in records { record.id == id and 0 <= intake <= min(at, @handed_out.size) }
     }

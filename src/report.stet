@@ -2,6 +2,7 @@
 part proofs/report
 
 import ./balance
+import ./departures { Departures, totals }
 import ./estimate { Entry, Tally }
 import ./limit
 import ./record { Record }
@@ -35,13 +36,22 @@ pub data ReportRow {
   // How many of the records are in parts with no findings, which the estimates left out.
   unrepresented: Int,
 
+  // How many times a record in the row has been withdrawn or moved, even to elsewhere in the row,
+  // since the first was handed out.
+  departures: Int,
+
   // The most errors that the row could hold, at 95%. There's none if any intake in the row, or any
   // category in one of those, isn't within one, since it could falsely reassure.
   upper_limit: Int?,
 }
 
 // `intakes` has one for each record of the order, and `findings` one for each before the cutoff.
-pub fn rows(order: [Record], intakes: [Size], findings: [Int]) -> List<ReportRow> {
+pub fn rows(
+  order: [Record],
+  intakes: [Size],
+  findings: [Int],
+  departures: Departures,
+) -> List<ReportRow> {
   require intakes.size == order.size and findings.size <= order.size
   claim every row in result { row.is_true_of(order, findings) and row.is_coherent() }
   claim result.size > 0 and result[0].category.is_empty() and not result[0].stops_here
@@ -52,10 +62,12 @@ pub fn rows(order: [Record], intakes: [Size], findings: [Int]) -> List<ReportRow
   })
 
   members = by_category(entries)
-  var report: List<ReportRow> = [row_for([], false, entries)]
+  departed_inside = totals(departures)
+  var report: List<ReportRow> = [row_for([], false, entries, departed_inside.get([]) else 0)]
   proof row_is_true(report[0], order, findings, entries, entries)
   for balance.Balance { category, stops_here, .. } in balance.at_cutoff(order, findings.size) {
-    row = row_for(category, stops_here, members[category])
+    departed = if stops_here { departures.get(category) } else { departed_inside.get(category) }
+    row = row_for(category, stops_here, members[category], departed else 0)
     proof row_is_true(row, order, findings, entries, members[category])
     report.push(row)
   }
@@ -87,7 +99,7 @@ fn by_category(entries: [Entry]) -> Map<List<Text>, List<Entry>> {
 }
 
 // `inside` has all the entries in the category, whether or not they stop there.
-fn row_for(category: [Text], stops_here: Bool, inside: [Entry]) -> ReportRow {
+fn row_for(category: [Text], stops_here: Bool, inside: [Entry], departures: Int) -> ReportRow {
   claim result.category == category and result.stops_here == stops_here and result.is_coherent()
   claim result.counts(inside.filter(entry => is_listed(entry, category, stops_here)))
 
@@ -104,6 +116,7 @@ fn row_for(category: [Text], stops_here: Bool, inside: [Entry]) -> ReportRow {
     estimated_total: group.estimate?.total,
     estimated_errors: group.estimate?.errors,
     unrepresented: group.unrepresented,
+    departures,
     upper_limit: if count > 0 and group.is_balanced {
       limit.upper(size, count, errors)
     } else {

@@ -29,6 +29,14 @@ pub fn lettered(letters: Str) -> List<Record> {
   letters.char_list().map(letter => Record { id: "{letter}" })
 }
 
+// Reads records such as "a:North/Leeds b:West c", where c has no categories.
+pub fn listed(text: Str) -> List<Record> {
+  text.words().map(word => {
+    (id, path) = word.cut(':')
+    Record { id, categories: path.map(names => names.split('/').map(name => "{name}")) else [] }
+  })
+}
+
 pub fn ids(records: [Record]) -> List<Text> { records.map(record => record.id) }
 
 pub fn by_id(records: [Record]) -> List<Record> { records.sorted_by(record => record.id) }

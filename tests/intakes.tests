@@ -28,9 +28,11 @@ test "a record that's withdrawn and added gets a new intake, even in the same ca
   expect order.intake_of("North#0") == 2 and order.intake_of("North#1") == 0
 }
 
-test "a late record that's withdrawn leaves nothing behind" {
+test "a late record that's withdrawn leaves nothing behind but its departure" {
   var rng = random.new(1), order = Order.restore(lettered("ab"), [])
   order.revise(edit rng, add: lettered("c"))
   order.revise(edit rng, withdraw: ["c"])
-  expect order.intake_of("c") is none and order == Order.restore(lettered("ab"), [])
+  var saved = Order.restore(lettered("ab"), []).save()
+  saved.departures[[]] = 1
+  expect order.intake_of("c") is none and order == Order.restore_whole(saved)
 }

@@ -1,5 +1,5 @@
-// Compares findings, intakes, updates and reports with a slow model, written from the owner's
-// words.
+// Compares findings, intakes, departures, updates and reports with a slow model, written from the
+// owner's words.
 import json
 import random { Rng }
 import /src/limit
@@ -92,7 +92,23 @@ fn expect_row(row: ReportRow, items: [Item]) {
   }
 }
 
-data Model { findings: Map<Text, Int> = Map(), intakes: Map<Text, Int> = Map() }
+fn is_in_row(record: Record, row: ReportRow) -> Bool {
+  record.categories.first_items(row.category.size) == row.category
+    and (not row.stops_here or record.categories == row.category)
+}
+
+// `departed` has each record as it was, for each time that it was withdrawn or moved.
+data Model {
+  findings: Map<Text, Int> = Map(),
+  intakes: Map<Text, Int> = Map(),
+  departed: List<Record> = [],
+}
+
+// This is called before the order is changed.
+fn Model.depart(edit self, order: Order, leaving: [Text]) {
+  if order.handed_out().is_empty() { return }
+  @departed += order.records.filter(record => leaving.has(record.id))
+}
 
 fn Model.expect_same(self, order: Order) {
   expect order.records.all(record => order.intake_of(record.id) == @intakes[record.id])
@@ -110,8 +126,7 @@ fn Model.expect_same(self, order: Order) {
   for row in report.rows {
     var items = List<Item>()
     for at, record in order.records {
-      if record.categories.first_items(row.category.size) != row.category { continue }
-      if row.stops_here and record.categories != row.category { continue }
+      if not is_in_row(record, row) { continue }
       intake: List<Text> = ["{@intakes[record.id]}"]
       items.push(Item {
         labels: intake + record.categories[row.category.size..],
@@ -119,6 +134,7 @@ fn Model.expect_same(self, order: Order) {
       })
     }
 
+    expect row.departures == @departed.count(record => is_in_row(record, row))
     expect_row(row, items)
   }
 }
@@ -134,6 +150,7 @@ fn Model.update(edit self, edit order: Order, latest: [Record], edit rng: Rng) {
     added = ids(latest).filter(id => not known.has(id))
     moved = ids(incoming).filter(id => known.has(id))
     withdrawn = known.filter(id => not ids(latest).has(id))
+    @depart(order, moved + withdrawn)
     expect order.update(latest, edit rng) == Changes { added, moved, withdrawn }
     expect by_id(order.records) == by_id(latest)
     for id in added + moved { @intakes[id] = order.handed_out_count }
@@ -203,11 +220,14 @@ test "any run of calls agrees with the model" (batches: Batches, steps: Steps, s
       }
       :revise(new_batches, picks) => {
         add = records_in(new_batches, "step{number}-")
-        order.revise(edit rng, add, picks.filter_map(pick => ids(order.remainder()).get(pick % 16)))
+        withdraw = picks.filter_map(pick => ids(order.remainder()).get(pick % 16))
+        model.depart(order, withdraw)
+        order.revise(edit rng, add, withdraw)
         for id in ids(add) { model.intakes[id] = order.handed_out_count }
       }
       :move(pick, place) => {
         id = ids(order.remainder()).get(pick % 4) else continue
+        model.depart(order, [id])
         order.revise(edit rng, [Record { ..records_at([place])[0], id }], [id])
         model.intakes[id] = order.handed_out_count
       }

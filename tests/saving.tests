@@ -1,4 +1,4 @@
-// Saving an order whole, with its findings and intakes.
+// Saving an order whole, with its findings, intakes and departures.
 import json { Json }
 import random
 import /src/samples { batch, lettered }
@@ -50,14 +50,38 @@ test "an intake can be from 0 to the number of handed-out records before its rec
 expect "{Problem.intake_out_of_range("7")}"
   == `the record "7" has an intake that it couldn't have had`
 
-test "a save is written as it always has been" {
-  var rng = random.new(1), order = Order.restore(lettered("a"), [])
+test "a save is refused for a negative count of departures, even if the sum isn't" {
+  var saved = saved_with_four_findings()
+  saved.departures[["North", "York"]] = 5
+  saved.departures[["North", "Leeds"]] = 0
+  expect Order.restore_whole(saved).report().rows[0].departures == 5
+  saved.departures[["North", "Leeds"]] = -1
+  expect Order.restore_whole(saved) fails problem
+    and "{problem}" == `the departures from "North/Leeds" are negative`
+}
+
+test "a save is written as it always has been, with the departures after it" {
+  var rng = random.new(1), order = Order.restore(lettered("a"), batch("North/Leeds", 1))
   order.record_finding("a", -5)
-  order.revise(edit rng, add: batch("West", 1))
+  order.revise(edit rng, add: batch("West", 1), withdraw: ["North/Leeds#0"])
   expect json.encode(order.save())
     == `{"handed_out":[{"id":"a","categories":[]}],`
       + `"remainder":[{"id":"West#0","categories":["West"]}],`
-      + `"findings":{"a":-5},"intakes":{"West#0":1}}`
+      + `"findings":{"a":-5},"intakes":{"West#0":1},"departures":[[["North","Leeds"],1]]}`
+}
+
+test "a save from before there were departures restores with none" {
+  text = `{"handed_out":[{"id":"a","categories":[]}],`
+    + `"remainder":[{"id":"West#0","categories":["West"]}],`
+    + `"findings":{"a":-5},"intakes":{"West#0":1}}`
+  order = Order.restore_whole(json.decode<SavedOrder>(text))
+  expect order.finding_for("a") == -5 and order.intake_of("West#0") == 1
+  expect order.report().rows.map(row => row.departures) == [0, 0, 0]
+}
+
+test "a save that gives a category two counts of departures can't be read" {
+  text = `{"handed_out":[],"remainder":[],"departures":[[["a"],5],[["a"],0]]}`
+  expect json.decode<SavedOrder>(text) fails json.Error { .. }
 }
 
 test "a save that gives a record two findings can't be read" {

@@ -1,16 +1,8 @@
 // An update compares the order with a whole new list of records.
 import json
 import random { Rng }
-import /src/samples { batch, by_id, ids, is_proportionate, lettered, members }
+import /src/samples { batch, by_id, ids, is_proportionate, lettered, listed, members }
 import /stopanywhere { Changes, Order, Problem, Record }
-
-// Reads records such as "a:North/Leeds b:West c", where c has no categories.
-fn listed(text: Str) -> List<Record> {
-  text.words().map(word => {
-    (id, path) = word.cut(':')
-    Record { id, categories: path.map(names => names.split('/').map(name => "{name}")) else [] }
-  })
-}
 
 fn intakes(order: Order, records: [Record]) -> List<Size> {
   records.filter_map(record => order.intake_of(record.id))
