@@ -46,3 +46,19 @@ test "every limit for up to 42 records agrees with counting the samples" {
     }
   }
 }
+
+test "so does every limit with departures, until the uncounted records can hold no more" {
+  size = each(0..=20)
+  for departures in 0..=20 {
+    for count in 0..=size {
+      for found in 0..=count {
+        var most = size + departures
+        while not is_plausible(size + departures, count, found, most) { most -= 1 }
+        expect upper(size, count, found, departures) == min(most, found + size - count)
+      }
+    }
+  }
+}
+
+// A save may hold any count.
+expect upper(1_000, 200, 20, departures: Int.max_value()) == 820

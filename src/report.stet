@@ -118,7 +118,7 @@ fn row_for(category: [Text], stops_here: Bool, inside: [Entry], departures: Int)
     unrepresented: group.unrepresented,
     departures,
     upper_limit: if count > 0 and group.is_balanced {
-      limit.upper(size, count, errors)
+      limit.upper(size, count, errors, departures)
     } else {
       none
     },

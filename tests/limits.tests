@@ -1,10 +1,41 @@
 // The upper limit mustn't falsely reassure, however the records have come and gone.
+import json
 import random
 import /src/samples { Place, batch, ids, records_at }
-import /stopanywhere { Order, Record }
+import /stopanywhere { Order, Record, SavedOrder }
 
 fn review(edit order: Order, count: Size, errors: Set<Text>) {
   for id in ids(order.hand_out(count)) { order.record_finding(id, Int(errors.has(id))) }
+}
+
+fn expect_both_rows(order: Order, size: Int, departures: Int, limit: Int) {
+  rows = order.report().rows
+  expect rows.size == 2
+  for row in rows {
+    expect row.size == size and row.departures == departures and row.upper_limit == limit
+  }
+}
+
+test "a limit allows for departures, by update, by hand and through a whole save" {
+  leeds = batch("Leeds", 1_000)
+  var rng = random.new(1), order = Order.restore(leeds[..200], leeds[200..])
+  for at, id in ids(leeds[..200]) { order.record_finding(id, Int(at < 20)) }
+  expect_both_rows(order, size: 1_000, departures: 0, limit: 137)
+
+  _ = order.update(leeds[..600], edit rng)
+  expect_both_rows(order, size: 600, departures: 400, limit: 137)
+  expect order.report().rows.all(row => row.estimated_errors == 60.0)
+  before = copy order
+  expect order.update(leeds[..600], edit rng).is_empty() and order == before
+
+  order.revise(edit rng, withdraw: ids(leeds[210..600]))
+  expect_both_rows(order, size: 210, departures: 790, limit: 30)
+  text = json.encode(order.save())
+  expect Order.restore_whole(json.decode<SavedOrder>(text)).report() == order.report()
+
+  older = text.replace(`,"departures":[[["Leeds"],790]]`, "")
+  restored = Order.restore_whole(json.decode<SavedOrder>(older))
+  expect_both_rows(restored, size: 210, departures: 0, limit: 23)
 }
 
 test "the limit still holds at 95% after an export drops only clean records" {

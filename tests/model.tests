@@ -86,7 +86,8 @@ fn expect_row(row: ReportRow, items: [Item]) {
   expect row.unrepresented == unrepresented(items)
   if is_all_within_one(items) {
     // src/limit.tests has the model for this.
-    expect row.upper_limit == limit.upper(items.size, findings.size, errors)
+    as_if_larger = limit.upper(items.size + row.departures, findings.size, errors)
+    expect row.upper_limit == min(as_if_larger, errors + items.size - findings.size)
   } else {
     expect row.upper_limit is none
   }
