@@ -33,13 +33,16 @@ data Pool { members: List<Size>, quota: Quota }
 pub fn draw(quotas: [Quota], edit rng: Rng, method: Method = :standard) -> List<Size> {
   start: Size = quotas.sum(quota => quota.taken)
   total: Size = quotas.sum(quota => quota.size)
-  pools = pools_of(quotas)
+  var pools = pools_of(quotas)
   if start > 0 and pools.size > most_pools { return [] }
 
   // No fresh schedule is ever out of balance.
   if not quotas.all(quota => quota.is_within_one(start, total)) { return [] }
   if not pools.all(pool => pool.quota.is_within_one(start, total)) { return [] }
 
+  // The lottery gives each pool its fair chance, but tends to take neighbors together. That would
+  // spoil the upper limit if the neighbors were always those in the list.
+  rng.shuffle(edit pools)
   sizes = pools.map(pool => pool.quota.size)
   reach = method.reach else total
   (from, to) = (max(start - reach, 0), min(start + reach, total))
