@@ -2,6 +2,7 @@
 import random { Rng }
 import ./nesting
 import ./plans { Method }
+import ./quota { Quota }
 import ./record { Record }
 import ./samples { batch }
 
@@ -46,5 +47,33 @@ test "where an office is listed makes no difference to which others it's sampled
     (first, second) = (F64(as_listed.get(pair) else 0), F64(relisted.get(pair) else 0))
     variance = (first + second) * (1.0 - (first + second) / F64(2 * runs))
     expect (first - second).abs() <= 5.0 * variance.sqrt()
+  }
+}
+
+// `counts` has how many of each run's first `cutoff` records came from some offices, which hold
+// this `part` of all the records. It allows five standard errors.
+fn expect_no_more_spread_than_by_chance(counts: [Int], cutoff: Int, part: F64) {
+  squares = counts.map(count => (F64(count) - part * F64(cutoff)).powi(2))
+  variance = squares.sum() / F64(runs)
+  standard_error = squares.sum(square => (square - variance).powi(2)).sqrt() / F64(runs)
+  expect variance <= F64(cutoff) * part * (1.0 - part) + 5.0 * standard_error
+}
+
+// The limit is worked out for a simple random sample, so it's too low if a count varies more.
+test "offices of any range of sizes are sampled together no more often than by chance" {
+  set_time_limit(120s)
+  (office_count, method) = (each(8, 16, 20, 24), each(Method.all))
+  var rng = random.new(each(0..3)), sizes: List<Int> = [1 + rng.below(8)]
+  while sizes.size < office_count { sizes.push(sizes[sizes.size - 1] + 1 + rng.below(2)) }
+  quotas = sizes.map(size => Quota { size, taken: 0 })
+  draws = List.filled_by(runs, _ => plans.draw(quotas, edit rng, method))
+  for cutoff in 2..=12 {
+    for from in 0..office_count by 4 {
+      for to in from + 4..=office_count by 4 {
+        counts = draws.map(turns => turns[..cutoff].count(office => from <= office < to))
+        part = F64(sizes[from..to].sum()) / F64(sizes.sum())
+        expect_no_more_spread_than_by_chance(counts, cutoff, part)
+      }
+    }
   }
 }
