@@ -161,7 +161,7 @@ fn Stakes.bundle_of(self, categories: [Category], from: Size, to: Size) -> Bundl
 // Lays the bundle's stakes around a circle, and gives each member in turn an arc as long as its
 // share. They start from a random point, so on average each gets its part of every stake.
 fn Stakes.share_out(edit self, bundle: Bundle, from: Size, to: Size, toss: fn(Size, Size) -> Bool) {
-  circle = @take_stakes(bundle.ticket, from, to)
+  circle = scattered(@take_stakes(bundle.ticket, from, to))
   var at = 0, used = pick_below(circle.sum(stake => stake.weight), toss)
   for member in bundle.members {
     var owed = (to - from) * member.size
@@ -189,6 +189,18 @@ fn Stakes.take_stakes(edit self, ticket: Size, from: Size, to: Size) -> List<Edg
   }
 
   stakes
+}
+
+// Reorders the stakes as 0, 4, 2, 6, 1, 5, 3, 7, so that any arc is spread over all their turns. A
+// member may itself be a bundle, of the smaller categories. If it got one run of turns, a short
+// sample would take or miss those together, and spoil the upper limit.
+fn scattered(stakes: [Edge]) -> List<Edge> {
+  var places: List<Size> = [0]
+  while places.size < stakes.size {
+    places = places.map(at => 2 * at) + places.map(at => 2 * at + 1)
+  }
+
+  places.filter_map(at => stakes.get(at))
 }
 
 // Returns a number from 0 to `count - 1`, each equally likely.
