@@ -55,6 +55,21 @@ test "the limit still holds at 95% after an export drops only clean records" {
   expect too_low <= 30
 }
 
+test "a region whose records arrive one at a time never gets too low a limit" {
+  set_time_limit(120s)
+  west = batch("West", 52)
+  errors = Set.of(ids(west[39..]))
+  var rng = random.new(each(0..300))
+  var order = Order.new(batch("North", 1_000), edit rng)
+  for record in west {
+    order.revise(edit rng, add: [record])
+    review(edit order, 10, errors)
+  }
+
+  row = order.report().rows[2]
+  expect row.category == ["West"] and (row.upper_limit is none or row.upper_limit is some(13..=52))
+}
+
 type Few = Int where 1 <= it <= 30
 type Batches = List<(Place, Few)> where 1 <= it.size <= 3
 
