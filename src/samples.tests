@@ -1,5 +1,6 @@
 // Records for the tests, and a slow check of the balance that's written from the spec's words.
 import ./record { Record }
+import ./report { ReportRow }
 
 // There are few names, so that generated records often share a category.
 pub type Name = a | b | c
@@ -43,6 +44,11 @@ pub fn by_id(records: [Record]) -> List<Record> { records.sorted_by(record => re
 
 pub fn members(records: [Record], category: [Text]) -> Int {
   records.count(record => record.categories.first_items(category.size) == category)
+}
+
+pub fn is_in_row(record: Record, row: ReportRow) -> Bool {
+  record.categories.first_items(row.category.size) == row.category
+    and (not row.stops_here or record.categories == row.category)
 }
 
 pub fn categories_of(records: [Record]) -> Set<List<Text>> {

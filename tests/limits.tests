@@ -1,7 +1,7 @@
 // The upper limit mustn't falsely reassure, however the records have come and gone.
 import json
 import random
-import /src/samples { Place, batch, ids, records_at }
+import /src/samples { Place, batch, ids, is_in_row, records_at }
 import /stopanywhere { Order, Record, SavedOrder }
 
 fn review(edit order: Order, count: Size, errors: Set<Text>) {
@@ -73,6 +73,10 @@ test "a region whose records arrive one at a time never gets too low a limit" {
 type Few = Int where 1 <= it <= 30
 type Batches = List<(Place, Few)> where 1 <= it.size <= 3
 
+fn records_in(batches: Batches) -> List<Record> {
+  records_at(batches.flat_map(((place, size)) => List.filled(size, place)))
+}
+
 // Each takes some of the waiting records away, and either moves them to a place or withdraws them.
 type Removals = List<(Few, Place?)> where it.size <= 3
 
@@ -83,7 +87,7 @@ test "withdrawing or moving records only lowers a limit if too few are left to h
   removals: Removals,
   seed: Int,
 ) {
-  records = records_at(batches.flat_map(((place, size)) => List.filled(size, place)))
+  records = records_in(batches)
   var rng = random.new(seed)
   var order = Order.new(records, edit rng)
   review(edit order, reviewed, errors: Set.of(ids(records.filter(_ => rng.below(8) == 0))))
@@ -102,5 +106,35 @@ test "withdrawing or moving records only lowers a limit if too few are left to h
     if row.upper_limit is some(limit) and was?.upper_limit is some(old_limit) {
       expect limit >= min(old_limit, row.errors + row.size - row.count)
     }
+  }
+}
+
+// Each adds a few records, and then reviews a few.
+type Trickle = Int where 1 <= it <= 3
+type Weeks = List<(Place, Trickle, Trickle)> where it.size <= 12
+
+// Those records had other chances of being reviewed, so the sample says nothing of them.
+test "a limit holds even if every uncounted record outside the row's largest intake is an error" (
+  batches: Batches,
+  weeks: Weeks,
+  seed: Int,
+) {
+  var rng = random.new(seed)
+  var order = Order.new(records_in(batches), edit rng)
+  for week, (place, added, reviewed) in weeks {
+    order.revise(edit rng, add: records_at(List.filled(added, place), "week{week}-"))
+    for id in ids(order.hand_out(reviewed)) { order.record_finding(id, Int(rng.below(8) == 0)) }
+  }
+
+  for row in order.report().rows {
+    limit = row.upper_limit else continue
+    records = order.records.filter(record => is_in_row(record, row))
+    intakes = records.group_by(record => order.intake_of(record.id) else panic("it's in the order"))
+    largest = intakes.keys().min_by(intake => (-intakes[intake].size, intake))
+    unknown = records.count(record => {
+      order.intake_of(record.id) != largest and order.finding_for(record.id) is none
+    })
+
+    expect limit >= row.errors + unknown
   }
 }

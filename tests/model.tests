@@ -3,7 +3,7 @@
 import json
 import random { Rng }
 import /src/limit
-import /src/samples { Place, by_id, ids, records_at }
+import /src/samples { Place, by_id, ids, is_in_row, records_at }
 import /stopanywhere { Changes, Finding, Order, Record, ReportRow, SavedOrder }
 
 // `labels` has what's left to split the record by: its intake, and then its categories.
@@ -91,11 +91,6 @@ fn expect_row(row: ReportRow, items: [Item]) {
   } else {
     expect row.upper_limit is none
   }
-}
-
-fn is_in_row(record: Record, row: ReportRow) -> Bool {
-  record.categories.first_items(row.category.size) == row.category
-    and (not row.stops_here or record.categories == row.category)
 }
 
 // `departed` has each record as it was, for each time that it was withdrawn or moved.
