@@ -21,6 +21,7 @@
 15. Giving the same records twice running changes nothing the second time, however they're listed, and uses no random numbers.
 16. A row's departures are exactly the withdrawals and moves from it since the first record was handed out, whether by hand or by update, and through any whole save.
 17. Where I list an office makes no difference to which others it's likely to be sampled with.
+18. A limit takes no record outside the row's largest intake to be clean unless it was counted as clean.
 
 ## Other rules
 - A record that has been handed out can't be withdrawn or moved. The whole revision is refused, and the failure names the record.

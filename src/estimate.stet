@@ -48,7 +48,7 @@ fn split_by_category(entries: [Entry], depth: Size) -> Group {
   combine(tally_of(entries), subgroups)
 }
 
-fn tally_of(entries: [Entry]) -> Tally {
+pub fn tally_of(entries: [Entry]) -> Tally {
   claim result.is_true_of(entries)
 
   Tally {

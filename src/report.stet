@@ -118,11 +118,30 @@ fn row_for(category: [Text], stops_here: Bool, inside: [Entry], departures: Int)
     unrepresented: group.unrepresented,
     departures,
     upper_limit: if count > 0 and group.is_balanced {
-      limit.upper(size, count, errors, departures)
+      limit_for(entries, departures)
     } else {
       none
     },
   }
+}
+
+// Each intake has had its own chances of being reviewed, so a sample of one says nothing of
+// another. The largest is taken as a sample, and any other record may be an error unless it was
+// found clean.
+fn limit_for(entries: [Entry], departures: Int) -> Int {
+  largest = largest_intake(entries)
+  sample = estimate.tally_of(entries.filter(entry => entry.intake == largest))
+  limit.upper(sample.size, sample.count, sample.errors, departures)
+    + entries.count(entry => entry.intake != largest and entry.finding != 0)
+}
+
+// The earliest wins a tie.
+fn largest_intake(entries: [Entry]) -> Size {
+  require not entries.is_empty()
+
+  var sizes = Map<Size, Int>()
+  for entry in entries { sizes.increment(entry.intake) }
+  sizes.keys().min_by(intake => (-sizes[intake], intake)) else panic("there's an entry")
 }
 
 fn is_listed(entry: Entry, category: [Text], stops_here: Bool) -> Bool {

@@ -55,6 +55,76 @@ test "the limit still holds at 95% after an export drops only clean records" {
   expect too_low <= 30
 }
 
+// The records of one intake. The first `errors` of the `reviewed` are errors.
+data Intake { at: Int, size: Size, reviewed: Size, errors: Size = 0 }
+
+// Restores an order with no categories, whose intakes were reviewed one after another.
+fn restored(intakes: [Intake]) -> Order {
+  var saved = SavedOrder { handed_out: [], remainder: [] }
+  for intake in intakes {
+    for at, record in records_at(List.filled(intake.size, Place.top), "{intake.at}-") {
+      saved.intakes[record.id] = intake.at
+      if at < intake.reviewed {
+        saved.findings[record.id] = Int(at < intake.errors)
+        saved.handed_out.push(record)
+      } else {
+        saved.remainder.push(record)
+      }
+    }
+  }
+
+  Order.restore_whole(saved)
+}
+
+fn limit_of(order: Order) -> Int? { order.report().rows[0].upper_limit }
+
+test "a limit is the largest intake's, plus one for each other record that wasn't found clean" {
+  var rng = random.new(1)
+  var order = restored([
+    Intake { at: 0, size: 100, reviewed: 20 },
+    Intake { at: 20, size: 10, reviewed: 2, errors: 1 },
+  ])
+
+  expect limit_of(order) == 21
+  order.revise(edit rng, withdraw: ids(order.remainder()[..10]))
+  expect limit_of(order) == 21
+}
+
+test "the largest intake may be a late one" {
+  order = restored([
+    Intake { at: 0, size: 10, reviewed: 2, errors: 1 },
+    Intake { at: 2, size: 100, reviewed: 20 },
+  ])
+
+  expect limit_of(order) == 21
+}
+
+test "of two intakes of the same size, the earlier is the sample" {
+  order = restored([
+    Intake { at: 0, size: 20, reviewed: 5 },
+    Intake { at: 5, size: 20, reviewed: 5, errors: 1 },
+  ])
+
+  expect limit_of(order) == 24
+}
+
+test "if the largest intake's count is 0, all of it may be errors" {
+  order =
+    restored([Intake { at: 0, size: 30, reviewed: 1 }, Intake { at: 1, size: 40, reviewed: 0 }])
+
+  expect limit_of(order) == 69
+}
+
+test "a clean finding after the gap doesn't lower a limit" {
+  var saved = restored([
+    Intake { at: 0, size: 100, reviewed: 5 },
+    Intake { at: 5, size: 10, reviewed: 2 },
+  ]).save()
+
+  _ = saved.findings.swap_remove("5-0")
+  expect limit_of(Order.restore_whole(saved)) == 54
+}
+
 test "a region whose records arrive one at a time never gets too low a limit" {
   set_time_limit(120s)
   west = batch("West", 52)
@@ -67,7 +137,7 @@ test "a region whose records arrive one at a time never gets too low a limit" {
   }
 
   row = order.report().rows[2]
-  expect row.category == ["West"] and (row.upper_limit is none or row.upper_limit is some(13..=52))
+  expect row.category == ["West"] and row.upper_limit is some(13..=52)
 }
 
 type Few = Int where 1 <= it <= 30

@@ -7,7 +7,7 @@ import /src/samples { Place, by_id, ids, is_in_row, records_at }
 import /stopanywhere { Changes, Finding, Order, Record, ReportRow, SavedOrder }
 
 // `labels` has what's left to split the record by: its intake, and then its categories.
-data Item { labels: List<Text>, finding: Int? }
+data Item { intake: Int, labels: List<Text>, finding: Int? }
 
 fn count_of(group: [Item]) -> Int { group.count(item => item.finding is not none) }
 
@@ -68,6 +68,28 @@ fn is_all_within_one(group: [Item]) -> Bool {
   subgroups_of(group).all(each => is_within_one(each, group) and is_all_within_one(each))
 }
 
+fn upper_limit(items: [Item], departures: Int) -> Int {
+  var largest = List<Item>()
+  for intake in items.map(item => item.intake).sorted() {
+    members = items.filter(item => item.intake == intake)
+    if members.size > largest.size { largest = members }
+  }
+
+  count = count_of(largest)
+  errors = largest.count(item => item.finding is some(amount) and amount != 0)
+  most = errors + largest.size - count
+
+  // src/limit.tests has the model for this.
+  own = if count == 0 {
+    most
+  } else {
+    min(limit.upper(largest.size + departures, count, errors), most)
+  }
+
+  others = items.filter(item => item.intake != largest[0].intake)
+  own + others.size - others.count(item => item.finding == 0)
+}
+
 fn expect_row(row: ReportRow, items: [Item]) {
   findings = items.filter_map(item => item.finding)
   errors = findings.count(amount => amount != 0)
@@ -85,9 +107,7 @@ fn expect_row(row: ReportRow, items: [Item]) {
   expect row.estimated_errors is some(estimate) and estimate.is_near(mean(as_ones) * size, 1e-10)
   expect row.unrepresented == unrepresented(items)
   if is_all_within_one(items) {
-    // src/limit.tests has the model for this.
-    as_if_larger = limit.upper(items.size + row.departures, findings.size, errors)
-    expect row.upper_limit == min(as_if_larger, errors + items.size - findings.size)
+    expect row.upper_limit == upper_limit(items, row.departures)
   } else {
     expect row.upper_limit is none
   }
@@ -125,6 +145,7 @@ fn Model.expect_same(self, order: Order) {
       if not is_in_row(record, row) { continue }
       intake: List<Text> = ["{@intakes[record.id]}"]
       items.push(Item {
+        intake: @intakes[record.id],
         labels: intake + record.categories[row.category.size..],
         finding: if at < cutoff { @findings[record.id] } else { none },
       })
