@@ -1,0 +1,47 @@
+// README.md's way round a list that leaves out or moves a handed-out record.
+import random { Rng }
+import /src/samples { listed }
+import /stopanywhere { Changes, Order, Record }
+
+// Returns the changes, and the ids of the records that were put back.
+fn way_round(edit order: Order, this_week: [Record], edit rng: Rng) -> (Changes, List<Text>) {
+  // README.md has these lines.
+  done = Set.of(order.handed_out().map(record => record.id))
+  latest = order.handed_out() + this_week.filter(record => not done.has(record.id))
+  changes = order.update(latest, edit rng)
+
+  (changes, [])
+}
+
+const readme: Str = embed "../README.md"
+const this_file: Str = embed "way_round.tests"
+
+test "these are README.md's lines" {
+  lines = this_file.cut_text("has these lines.\n").1 else panic("they're marked")
+  expect readme.contains(lines.cut_text("\n\n").0)
+}
+
+fn last_week() -> Order { Order.restore(listed("a:Leeds"), listed("b:Leeds c:York")) }
+
+const changed_lists = [
+  [Record { id: "a", categories: ["Leeds City"] }] + listed("b:Leeds c:York"),
+  listed("b:Leeds c:York"),
+]
+
+test "the refusal is right for a record that's moved, and for one that's left out" {
+  var rng = random.new(1), order = last_week()
+  expect order.update(each(changed_lists), edit rng) fails problem
+    and "{problem}" == `the record "a" has been handed out, so it can't be withdrawn or moved`
+}
+
+test "the way round puts that record back, and names it" {
+  var rng = random.new(1), order = last_week()
+  (changes, put_back) = way_round(edit order, each(changed_lists), edit rng)
+  expect changes.is_empty() and put_back == ["a"] and order == last_week()
+}
+
+test "the way round refuses a list that has a handed-out record twice" {
+  var rng = random.new(1), order = last_week()
+  twice = listed("a:Leeds a:York b:Leeds c:York")
+  expect way_round(edit order, twice, edit rng) fails :duplicate_id("a")
+}
