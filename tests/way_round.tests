@@ -1,6 +1,6 @@
 // README.md's way round a list that leaves out or moves a handed-out record.
 import random { Rng }
-import /src/samples { listed }
+import /src/samples { Name, Place, ids, listed, records_at }
 import /stopanywhere { Changes, Order, Record }
 
 // Returns the changes, and the ids of the records that were put back.
@@ -44,4 +44,26 @@ test "the way round refuses a list that has a handed-out record twice" {
   var rng = random.new(1), order = last_week()
   twice = listed("a:Leeds a:York b:Leeds c:York")
   expect way_round(edit order, twice, edit rng) fails :duplicate_id("a")
+}
+
+// There are few ids, so that a list often repeats one, or has one that's in the order.
+type Entries = List<(Name, Place)> where it.size <= 4
+
+test "the way round hides nothing, whatever the list" (entries: Entries, count: u8) {
+  latest = entries.map(((id, place)) => Record { ..records_at([place])[0], id: id.name })
+  var rng = random.new(1)
+  var order = Order.new(listed("a b:b x:a"), edit rng)
+  done = order.hand_out(count % 4)
+  if Set.of(ids(latest)).size < latest.size {
+    expect way_round(edit order, latest, edit rng) fails :duplicate_id(id)
+      and ids(latest).count(each => each == id) > 1
+    return
+  }
+
+  // The order differs from the list in just the records that are named.
+  (_, put_back) = way_round(edit order, latest, edit rng)
+  expect order.handed_out() == done
+  expect put_back == ids(order.records.filter(record => not latest.has(record)))
+  expect latest.all(record => order.records.has(record) or put_back.has(record.id))
+  expect put_back.all(id => ids(done).has(id))
 }
