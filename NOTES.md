@@ -1,7 +1,7 @@
 # Notes
 
 ## Open questions about the spec
-- What should an update do if my list leaves out a record that I've been handed, or gives it other categories? The ticket would withdraw or move it, so that the order has just the list's records, but rule 3 and SPEC.md forbid that, and it may have a finding (rule 10). For now the whole list is refused, as the same revision by hand would be, and the failure names the first such record in the order. The other way would be to keep those records as they are, do the rest, and name them in a fourth list.
+None.
 
 ## Rules that must always hold
 1. Every record I supply appears exactly once, until I withdraw it.
@@ -25,6 +25,7 @@
 
 ## Other rules
 - A record that has been handed out can't be withdrawn or moved. The whole revision is refused, and the failure names the record.
+- A list that leaves out a handed-out record, or gives it other categories, is refused whole. The failure names the first such record in the order.
 - A remainder is proportionate to all the records there now are, those handed out included.
 - Random numbers come from a `random.Rng` that I seed, and save with the order.
 - Added records get no priority within their category.

@@ -80,11 +80,15 @@ Added and moved records get a new intake. The remainder is drawn again, once, an
 
 A refusal names the id, and changes neither the order nor the generator.
 - **A list that repeats an id** is refused with `duplicate_id`, even if the copies are alike.
-- **A list that leaves out a record you've been handed, or gives it other categories,** is refused with `already_handed_out`. That record can't be withdrawn, and a move would withdraw it from its category. To go on, put it in the list as it is in `handed_out()`. This does so for all of them:
+- **A list that leaves out a record you've been handed, or gives it other categories,** is refused with `already_handed_out`. That record can't be withdrawn or moved. To go on, put it back in the list as it is in `handed_out()`. This does so for all of them, and names each one for your working papers, since `changes` won't. A repeated id is still refused.
   ```stet
-  done = Set.of(order.handed_out().map(record => record.id))
-  latest = order.handed_out() + this_week.filter(record => not done.has(record.id))
+  done = Map.of(order.handed_out(), record => (record.id, record))
+  in_list = Map.of(this_week, record => (record.id, record))
+  left_out = order.handed_out().filter(record => not in_list.has(record.id))
+  latest = this_week.map(record => done.get(record.id) else record) + left_out
   changes = order.update(latest, edit rng)
+  put_back = order.handed_out().filter(record => in_list.get(record.id) != record)
+  for record in put_back { Console.print("put back {record.id} as it was") }
   ```
 
 ## Recording, reporting and saving

@@ -66,7 +66,9 @@ pub Problem is Shown {
     match self {
       :duplicate_id(id) => "more than one record has the id \"{id}\""
       :unknown_id(id) => "no record has the id \"{id}\""
-      :already_handed_out(id) => "the record \"{id}\" has been handed out, so it can't be withdrawn"
+      :already_handed_out(id) => {
+        "the record \"{id}\" has been handed out, so it can't be withdrawn or moved"
+      }
       :cutoff_out_of_range(cutoff) => "the cutoff {cutoff} is outside the order"
       :not_handed_out(id) => "the record \"{id}\" is waiting, so it can't have a finding"
       :amount_out_of_range(id) => "the finding for \"{id}\" isn't from -10^12 to 10^12"

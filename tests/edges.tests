@@ -64,7 +64,7 @@ test "a refusal names the record or the cutoff that was at fault" {
     "North#1"
   )
   expect "{Problem.already_handed_out("7")}"
-    == `the record "7" has been handed out, so it can't be withdrawn`
+    == `the record "7" has been handed out, so it can't be withdrawn or moved`
   expect "{Problem.unknown_id("7")}" == `no record has the id "7"`
   expect "{Problem.cutoff_out_of_range(-1)}" == "the cutoff -1 is outside the order"
 }

@@ -6,11 +6,15 @@ import /stopanywhere { Changes, Order, Record }
 // Returns the changes, and the ids of the records that were put back.
 fn way_round(edit order: Order, this_week: [Record], edit rng: Rng) -> (Changes, List<Text>) {
   // README.md has these lines.
-  done = Set.of(order.handed_out().map(record => record.id))
-  latest = order.handed_out() + this_week.filter(record => not done.has(record.id))
+  done = Map.of(order.handed_out(), record => (record.id, record))
+  in_list = Map.of(this_week, record => (record.id, record))
+  left_out = order.handed_out().filter(record => not in_list.has(record.id))
+  latest = this_week.map(record => done.get(record.id) else record) + left_out
   changes = order.update(latest, edit rng)
+  put_back = order.handed_out().filter(record => in_list.get(record.id) != record)
+  for record in put_back { Console.print("put back {record.id} as it was") }
 
-  (changes, [])
+  (changes, ids(put_back))
 }
 
 const readme: Str = embed "../README.md"
