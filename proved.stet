@@ -68,7 +68,7 @@ pub fn findings_after_the_gap_are_ignored(
   proof_only(at <= before.cutoff or identical(order.report(), before))
 }
 
-// Any order can be saved as JSON and restored, with all its findings and intakes.
+// Any order can be saved as JSON and restored, with all its findings, intakes and departures.
 pub fn a_save_restores(order: Order) -> ProofOnly<Bool> {
   claim succeeds and result
 
@@ -76,6 +76,12 @@ pub fn a_save_restores(order: Order) -> ProofOnly<Bool> {
   proof_only(
     restored.records == order.records
       and restored.handed_out_count == order.handed_out_count
+      and (every category: List<Text> {
+        every stops_here: Bool {
+          restored.departures_from(category, stops_here)
+            == order.departures_from(category, stops_here)
+        }
+      })
       and every record in order.records {
         restored.finding_for(record.id) == order.finding_for(record.id)
           and restored.intake_of(record.id) == order.intake_of(record.id)

@@ -12,7 +12,7 @@ part src/proofs/update
 import json { Json }
 import random { Rng }
 import ./src/balance
-import ./src/departures { Departures }
+import ./src/departures { Departures, are_added, from_row }
 import ./src/nesting
 import ./src/plans { Method }
 import ./src/proportion { catches_up, inside, is_balanced_throughout, is_balanced_where_possible }
@@ -109,6 +109,8 @@ pub type Order {
   claim every method { (old self).handed_out().is_prefix_of(@handed_out()) }
   // Nothing but recording one adds, changes or loses a finding.
   claim every method except [record_finding] { identical(@amounts, old @amounts) }
+  // Nothing but a revision or an update changes the departures.
+  claim every pub method except [revise, update] { identical(@departures, old @departures) }
 
 pub Order is Equal
 
@@ -136,7 +138,9 @@ pub fn Order.new(records: [Record], edit rng: Rng) -> Order fails Problem {
   // This says both of those in the form that `revise` keeps.
   claim if succeeds { is_balanced_throughout(result.records) }
 
-  claim if succeeds { result.has_no_findings_or_late_records() }
+  claim if succeeds {
+    result.has_no_findings_or_late_records() and result.has_no_departures()
+  }
 
   check_ids(records)
   arranged = nesting.arrange([], records, edit rng)
@@ -154,7 +158,9 @@ pub fn Order.restore(handed_out: [Record], remainder: [Record]) -> Order fails P
     result.handed_out() == handed_out and result.remainder() == remainder
   }
 
-  claim if succeeds { result.has_no_findings_or_late_records() }
+  claim if succeeds {
+    result.has_no_findings_or_late_records() and result.has_no_departures()
+  }
 
   records = handed_out + remainder
   Order { positions: positions_of(records), records, handed_out_count: handed_out.size }
@@ -310,6 +316,9 @@ pub fn Order.report(self) -> Report {
   // Each row counts every finding of its own before the gap, and none after it.
   claim every row in result.rows { row.is_true_of(@records, @unbroken_run()) }
   claim every row in result.rows { row.is_coherent() }
+  claim every row in result.rows {
+    row.departures == @departures_from(row.category, row.stops_here)
+  }
 
   // The row for the whole order comes first, and the balance's rows follow.
   claim result.rows.first() is some(whole) and whole.category.is_empty() and not whole.stops_here
@@ -360,6 +369,11 @@ pub fn Order.revise(edit self, edit rng: Rng, add: [Record] = [], withdraw: [Tex
       @intake_of(record.id)
         == if has_id(add, record.id) { @handed_out_count } else { (old self).intake_of(record.id) }
     }
+  }
+
+  // Each record that's withdrawn or moved is one departure from every row that it was in.
+  claim if succeeds {
+    @has_departed(old self, (old self).remainder().filter(record => withdraw.has(record.id)))
   }
 
   // What's drawn depends on just the records and the random numbers, and so on no finding.
@@ -455,6 +469,11 @@ pub fn Order.update(edit self, latest: [Record], edit rng: Rng) -> Changes fails
           @handed_out_count
         }
     }
+  }
+
+  // Each record that's left out or moved is one departure from every row that it was in.
+  claim if succeeds {
+    @has_departed(old self, (old self).remainder().filter(record => not latest.has(record)))
   }
 
   // The remainder catches up, as after `revise`.
@@ -564,6 +583,10 @@ fn Order.redraw(edit self, edit rng: Rng, add: [Record], withdraw: [Text], metho
   }
 
   claim if succeeds {
+    @has_departed(old self, (old self).remainder().filter(record => withdraw.has(record.id)))
+  }
+
+  claim if succeeds {
     (drawn, rng_after) = draw((old self).handed_out(), wanted, old rng, method)
     identical(@remainder(), drawn[..]) and identical(rng, rng_after)
   }
@@ -628,6 +651,8 @@ fn Order.remainder_without(self, ids: [Text]) -> List<Record> fails Problem {
 }
 
 fn Order.waiting_among(self, ids: [Text]) -> List<Record> {
+  claim result == @remainder().filter(record => ids.has(record.id))
+
   named = Set.of(ids)
   @remainder().filter(record => named.has(record.id))
 }
@@ -722,6 +747,22 @@ pub spec fn Order.has_no_findings_or_late_records(self) -> Bool {
   }
 }
 
+// The departures from a category, or with `stops_here`, from just the records that stop at it.
+pub spec fn Order.departures_from(self, category: [Text], stops_here: Bool) -> Int {
+  from_row(@departures, category, stops_here)
+}
+
+pub spec fn Order.has_no_departures(self) -> Bool {
+  every category: List<Text> {
+    every stops_here: Bool { @departures_from(category, stops_here) == 0 }
+  }
+}
+
+// Whether the departures since `before` are just these records, or none if nothing is handed out.
+pub spec fn Order.has_departed(self, before: Order, records: [Record]) -> Bool {
+  are_added(@departures, before.departures, if @handed_out_count > 0 { records } else { [] })
+}
+
 // Whether no id is repeated, no finding would be refused, no count of departures is negative, and
 // every intake could have happened.
 pub spec fn SavedOrder.is_sound(self) -> Bool {
@@ -739,6 +780,7 @@ pub spec fn SavedOrder.is_sound(self) -> Bool {
 pub spec fn SavedOrder.describes(self, order: Order) -> Bool {
   order.handed_out() == @handed_out
     and order.remainder() == @remainder
+    and identical(order.departures, @departures)
     and every record in order.records {
       order.finding_for(record.id) == @findings.get(record.id)
         and order.intake_of(record.id) == (@intakes.get(record.id) else 0)

@@ -1,20 +1,64 @@
 // Counts the records that have been withdrawn or moved from each category.
-import ./record { Record }
+import ./record { Record, count_in, count_stopping_at }
 
 // The departures, by all the categories that each record had. So one from North/Leeds is kept under
 // that alone, and those under North are of records that stopped there.
 pub type Departures = Map<List<Text>, Int>
 
 pub fn add(edit departures: Departures, records: [Record]) {
-  for record in records { departures.get_or_insert(record.categories, 0) += 1 }
+  claim are_added(departures, old departures, records)
+  claim if every _, count in old departures { count >= 0 } {
+    every _, count in departures { count >= 0 }
+  }
+
+  for at, record in records {
+    invariant are_added(departures, old departures, records[..at])
+
+    departures.get_or_insert(record.categories, 0) += 1
+  }
 }
 
 // Returns each category's departures, with those of the categories inside it.
 pub fn totals(departures: Departures) -> Map<List<Text>, Int> {
+  claim every category: List<Text> {
+    (result.get(category) else 0) == from_row(departures, category, false)
+  }
+
   var sums = Map<List<Text>, Int>()
-  for path, count in departures {
-    for depth in 0..path.size + 1 { sums.get_or_insert(path[..depth], 0) += count }
+  entries = departures.entry_list()
+  for at, MapEntry { key: path, value: count } in entries {
+    for depth in 0..path.size + 1 {
+      invariant every category: List<Text> {
+        (sums.get(category) else 0)
+          == sum_inside(entries[..at + Int(category.size < depth)], category)
+      }
+
+      sums.get_or_insert(path[..depth], 0) += count
+    }
   }
 
   sums
+}
+
+// A row is a category, or with `stops_here`, just the records that stop at it.
+pub spec fn from_row(departures: Departures, category: [Text], stops_here: Bool) -> Int {
+  if stops_here {
+    departures.get(category) else 0
+  } else {
+    sum_inside(departures.entry_list(), category)
+  }
+}
+
+spec fn sum_inside(entries: [MapEntry<List<Text>, Int>], category: [Text]) -> Int {
+  entries.sum(entry => if category.is_prefix_of(entry.key) { entry.value } else { 0 })
+}
+
+// Whether every row has one more departure for each of the records that was in it.
+pub spec fn are_added(after: Departures, before: Departures, records: [Record]) -> Bool {
+  every category: List<Text> {
+    from_row(after, category, false)
+        == from_row(before, category, false) + count_in(records, category)
+      and from_row(after, category, true)
+        == from_row(before, category, true) + count_stopping_at(records, category)
+  }
 }

@@ -2,7 +2,7 @@
 part proofs/report
 
 import ./balance
-import ./departures { Departures, totals }
+import ./departures { Departures, from_row, totals }
 import ./estimate { Entry, Tally }
 import ./limit
 import ./record { Record }
@@ -54,6 +54,10 @@ pub fn rows(
 ) -> List<ReportRow> {
   require intakes.size == order.size and findings.size <= order.size
   claim every row in result { row.is_true_of(order, findings) and row.is_coherent() }
+  claim every row in result {
+    row.departures == from_row(departures, row.category, row.stops_here)
+  }
+
   claim result.size > 0 and result[0].category.is_empty() and not result[0].stops_here
   claim follows(result[1..], balance.at_cutoff(order, findings.size))
 
@@ -101,6 +105,7 @@ fn by_category(entries: [Entry]) -> Map<List<Text>, List<Entry>> {
 // `inside` has all the entries in the category, whether or not they stop there.
 fn row_for(category: [Text], stops_here: Bool, inside: [Entry], departures: Int) -> ReportRow {
   claim result.category == category and result.stops_here == stops_here and result.is_coherent()
+  claim result.departures == departures
   claim result.counts(inside.filter(entry => is_listed(entry, category, stops_here)))
 
   entries = inside.filter(entry => is_listed(entry, category, stops_here))
