@@ -320,17 +320,26 @@ pub fn Order.report(self) -> Report {
     row.departures == @departures_from(row.category, row.stops_here)
   }
 
+  // A limit takes no uncounted record outside the row's largest intake to be clean.
+  claim every row in result.rows { row.trusts_one_intake(@records, @intakes(), result.cutoff) }
+
   // The row for the whole order comes first, and the balance's rows follow.
   claim result.rows.first() is some(whole) and whole.category.is_empty() and not whole.stops_here
   claim report.follows(result.rows[1..], balance.at_cutoff(@records, result.cutoff))
 
   run = @unbroken_run()
-  intakes = @records.map(record => @late_intakes.get(record.id) else 0)
   Report {
     cutoff: run.size,
     gap: @handed_out().get(run.size),
-    rows: report.rows(@records, intakes, run, @departures),
+    rows: report.rows(@records, @intakes(), run, @departures),
   }
+}
+
+fn Order.intakes(self) -> List<Size> {
+  claim result.size == @records.size
+  claim every at, intake in result { @intake_of(@records[at].id) == intake }
+
+  @records.map(record => @late_intakes.get(record.id) else 0)
 }
 
 // Returns the findings from the top of the order, as far as the first record that has none.

@@ -58,6 +58,7 @@ pub fn rows(
     row.departures == from_row(departures, row.category, row.stops_here)
   }
 
+  claim every row in result { row.trusts_one_intake(order, intakes, findings.size) }
   claim result.size > 0 and result[0].category.is_empty() and not result[0].stops_here
   claim follows(result[1..], balance.at_cutoff(order, findings.size))
 
@@ -69,10 +70,12 @@ pub fn rows(
   departed_inside = totals(departures)
   var report: List<ReportRow> = [row_for([], false, entries, departed_inside.get([]) else 0)]
   proof row_is_true(report[0], order, findings, entries, entries)
+  proof limit_is_wary(report[0], order, intakes, findings, entries, entries)
   for balance.Balance { category, stops_here, .. } in balance.at_cutoff(order, findings.size) {
     departed = if stops_here { departures.get(category) } else { departed_inside.get(category) }
     row = row_for(category, stops_here, members[category], departed else 0)
     proof row_is_true(row, order, findings, entries, members[category])
+    proof limit_is_wary(row, order, intakes, findings, entries, members[category])
     report.push(row)
   }
 
@@ -106,6 +109,10 @@ fn by_category(entries: [Entry]) -> Map<List<Text>, List<Entry>> {
 fn row_for(category: [Text], stops_here: Bool, inside: [Entry], departures: Int) -> ReportRow {
   claim result.category == category and result.stops_here == stops_here and result.is_coherent()
   claim result.departures == departures
+  claim if result.upper_limit is some(most) {
+    covers_other_intakes(most, inside.filter(entry => is_listed(entry, category, stops_here)))
+  }
+
   claim result.counts(inside.filter(entry => is_listed(entry, category, stops_here)))
 
   entries = inside.filter(entry => is_listed(entry, category, stops_here))
@@ -134,6 +141,8 @@ fn row_for(category: [Text], stops_here: Bool, inside: [Entry], departures: Int)
 // another. The largest is taken as a sample, and any other record may be an error unless it was
 // found clean.
 fn limit_for(entries: [Entry], departures: Int) -> Int {
+  claim covers_other_intakes(result, entries)
+
   largest = largest_intake(entries)
   sample = estimate.tally_of(entries.filter(entry => entry.intake == largest))
   limit.upper(sample.size, sample.count, sample.errors, departures)
@@ -143,9 +152,15 @@ fn limit_for(entries: [Entry], departures: Int) -> Int {
 // The earliest wins a tie.
 fn largest_intake(entries: [Entry]) -> Size {
   require not entries.is_empty()
+  claim is_largest(result, entries)
 
   var sizes = Map<Size, Int>()
-  for entry in entries { sizes.increment(entry.intake) }
+  for at, entry in entries {
+    invariant every intake: Size { (sizes.get(intake) else 0) == size_of(intake, entries[..at]) }
+
+    sizes.increment(entry.intake)
+  }
+
   sizes.keys().min_by(intake => (-sizes[intake], intake)) else panic("there's an entry")
 }
 
@@ -173,6 +188,34 @@ pub spec fn ReportRow.is_coherent(self) -> Bool {
     and (@estimated_errors is none) == (@count == 0)
     and (@count > 0 or (@upper_limit is none and @unrepresented == @size))
     and @errors <= (@upper_limit else @errors) <= @errors + @size - @count
+}
+
+// Whether any limit allows for the errors found, and for every uncounted record that's outside the
+// row's largest intake. The earliest wins a tie.
+pub spec fn ReportRow.trusts_one_intake(
+  self,
+  order: [Record],
+  intakes: [Size],
+  cutoff: Int,
+) -> Bool {
+  intakes.size == order.size
+    and 0 <= cutoff <= order.size
+    and if @upper_limit is some(most) {
+      any largest: Size {
+        (every other: Size {
+          @intake_size(order, intakes, other) + Int(other < largest)
+            <= @intake_size(order, intakes, largest)
+        })
+          and most
+            >= @errors + range_list(0, order.size)
+              .count(at => { @has(order[at]) and at >= cutoff and intakes[at] != largest })
+      }
+    }
+}
+
+spec fn ReportRow.intake_size(self, order: [Record], intakes: [Size], intake: Size) -> Int {
+  range_list(0, min(order.size, intakes.size))
+    .count(at => @has(order[at]) and intakes[at] == intake)
 }
 
 pub spec fn follows(report: [ReportRow], balances: [balance.Balance]) -> Bool {

@@ -1,4 +1,5 @@
-// Why a row that counts its category's entries has the true counts of the order.
+// Why a row that counts its category's entries has the true counts of the order, and a limit that
+// allows for its smaller intakes.
 part of report
 
 spec fn ReportRow.counts(self, entries: [Entry]) -> Bool {
@@ -52,4 +53,81 @@ proof fn prefix_is_counted(
     == range_list(0, cutoff).sum(at => if row.has(order[at]) { findings[at] } else { 0 })
 
   if end > 0 { prefix_is_counted(row, order, findings, entries, end - 1) }
+}
+
+spec fn size_of(intake: Size, entries: [Entry]) -> Int {
+  entries.count(entry => entry.intake == intake)
+}
+
+spec fn is_largest(intake: Size, entries: [Entry]) -> Bool {
+  every other: Size {
+    size_of(other, entries) + Int(other < intake) <= size_of(intake, entries)
+  }
+}
+
+spec fn uncounted_outside(intake: Size, entries: [Entry]) -> Int {
+  entries.count(entry => entry.finding is none and entry.intake != intake)
+}
+
+spec fn covers_other_intakes(most: Int, entries: [Entry]) -> Bool {
+  any largest: Size {
+    is_largest(largest, entries)
+      and most
+        >= entries.count(entry => (entry.finding else 0) != 0) + uncounted_outside(largest, entries)
+  }
+}
+
+proof fn limit_is_wary(
+  row: ReportRow,
+  order: [Record],
+  intakes: [Size],
+  findings: [Int],
+  entries: [Entry],
+  inside: [Entry],
+) {
+  spec listed = inside.filter(entry => is_listed(entry, row.category, row.stops_here))
+
+  require are_entries_of(entries, order, findings) and intakes.size == order.size
+  require every at, entry in entries { entry.intake == intakes[at] }
+  require identical(inside, entries.filter(entry => entry.record.is_in(row.category))[..])
+  require row.counts(listed)
+  require if row.upper_limit is some(most) { covers_other_intakes(most, listed) }
+
+  claim row.trusts_one_intake(order, intakes, findings.size)
+
+  prove every intake: Size {
+    size_of(intake, listed) == row.intake_size(order, intakes, intake)
+      and uncounted_outside(intake, listed) == range_list(0, order.size).count(at => {
+        row.has(order[at]) and at >= findings.size and intakes[at] != intake
+      })
+  } by {
+    intake_is_counted(row, order, intakes, findings, entries, intake, entries.size)
+  }
+}
+
+proof fn intake_is_counted(
+  row: ReportRow,
+  order: [Record],
+  intakes: [Size],
+  findings: [Int],
+  entries: [Entry],
+  intake: Size,
+  end: Int,
+) {
+  require are_entries_of(entries, order, findings) and 0 <= end <= entries.size
+  require intakes.size == order.size and every at, entry in entries { entry.intake == intakes[at] }
+
+  spec listed = entries[..end]
+    .filter(entry => entry.record.is_in(row.category))
+    .filter(entry => is_listed(entry, row.category, row.stops_here))
+
+  claim size_of(intake, listed)
+    == range_list(0, end).count(at => row.has(order[at]) and intakes[at] == intake)
+  claim uncounted_outside(intake, listed) == range_list(0, end).count(at => {
+    row.has(order[at]) and at >= findings.size and intakes[at] != intake
+  })
+
+  if end > 0 {
+    intake_is_counted(row, order, intakes, findings, entries, intake, end - 1)
+  }
 }
