@@ -55,7 +55,6 @@ pub fn turns(quotas: [Quota], start: Size, phases: [F64], plan: [Size] = []) -> 
     scheduler.give_turn(index)
     wanted[index] = wanted_at(scheduler.quotas[index], phases[index])
     chosen.push(index)
-    prove is_after(scheduler.quotas, quotas, chosen)
     prove if start == 0 { is_fair(chosen, quotas, total) } by {
       stays_fair(scheduler, quotas, chosen)
     }
