@@ -282,6 +282,7 @@ pub fn Order.record_finding(edit self, id: Str, amount: Int) fails Problem {
   claim if fails { identical(self, old self) }
 
   // Findings never affect the order.
+  claim identical(@intakes(), (old self).intakes())
   claim identical(@records, old @records) and @handed_out_count == old @handed_out_count
 
   if @position_of(id) >= @handed_out_count { fail :not_handed_out(id) }
