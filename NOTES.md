@@ -46,4 +46,5 @@ None.
 - A report estimates each row by intake and then by category, and gives no upper limit if any group in that split isn't within one.
 - In a report, a group whose count is 0 is split no further. So if it's pooled in a part that has findings, none of its records are unrepresented in the rows above it, even if it has offices. In its own row and theirs, they all are.
 - A whole save is refused for a repeated id, a finding that would be refused, an intake below 0 or above the number of handed-out records before its record, or a negative count of departures, checked in that order.
+- A save may have any count of departures from 0 up, for any category. If a row's add up to more than an Int holds, a report panics.
 - A record that has no intake in a save gets 0. An intake for an id that isn't in the order is refused as unknown.

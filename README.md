@@ -42,10 +42,10 @@ demo/main.stet does the same with ten thousand records.
 | `findings()`, `finding_for(id)` | All the findings, in their records' order, or one record's. |
 | `intake_of(id)` | How many records had been handed out when this one was last added or moved. |
 | `report()` | Estimates the whole order, and each row of its balance, from the findings. |
-| `save()`, `Order.restore_whole(saved)` | Gives the whole order as a `SavedOrder`, which you can write as JSON, and picks it up again with its findings and intakes. |
-| `Order.restore(handed_out, remainder)` | Picks up an order from just its two parts, with no findings and every intake 0. |
+| `save()`, `Order.restore_whole(saved)` | Gives the whole order as a `SavedOrder`, which you can write as JSON, and picks it up again with its findings, intakes and departures. |
+| `Order.restore(handed_out, remainder)` | Picks up an order from just its two parts, with no findings or departures, and every intake 0. |
 
-A call that's refused fails with a `Problem`, which names the id or the cutoff.
+A call that's refused fails with a `Problem`, which names the id, the cutoff or the category.
 
 ## Updating from your latest list
 ```stet
@@ -132,13 +132,23 @@ A report counts only the unbroken run of findings from the top, since hard files
 | `errors`, `total` | How many of its findings aren't 0, and their sum, as an `i128`. |
 | `estimated_total`, `estimated_errors` | Those two, estimated for all its records. Rows needn't add up. |
 | `unrepresented` | How many of its records are in parts that have no findings. The estimates take them to be like the rest, which they may not be. |
-| `upper_limit` | The most errors that it could hold while a simple random sample of its count has a chance of 1 in 20 of finding no more than you did. |
+| `departures` | How many times a record in it has been withdrawn or moved since the first was handed out. A move counts even if the record stays in the row. |
+| `upper_limit` | The most errors that it could hold, at 95%. |
 
 For its estimates, a row is split by intake, and then by category, level by level. In each group, the subgroups that are within one are pooled as one part, and every other is a part of its own. The parts that have findings are then weighted by size. If any group in the split isn't within one, the row has no limit, since it could falsely reassure you. A row whose count is 0 has no estimates or limit, and is all unrepresented.
 
+A limit treats only the row's largest intake as a sample, or the earliest on a tie.
+1. For that intake, it's the most errors with which a simple random sample of its count has a chance of 1 in 20 of finding no more than you did. The intake is taken to be larger by all the row's departures, since those may all have been clean.
+2. That's at most the intake's errors plus its uncounted records, and is just that if its count is 0.
+3. Each of the row's other records adds one, unless the report counts it as clean.
+
+**Departures and a trickle of late records can skew the estimates,** though the limit allows for both. If an export drops 400 clean records of 1,000, then 100 errors are estimated at about 60. If records arrive one at a time, the newest have hardly had a chance, and are taken to be like the older ones. In neither case need any be `unrepresented`.
+
+**A few weekly updates usually leave the whole order with no limit,** and it may never come back. Each makes a new intake, and the row only has a limit if every intake, and every category in each, is within one.
+
 ## What to know
 - **Save `rng` with the order,** as a field of the same JSON, and go on with it after you restore. Revisions that each start from the same seed can make the same draws, and so pass over the same records every time.
-- **Save with `save()`, and not as two parts.** Those lose the intakes as well as the findings, so a report would take late records to have had the same chance as the others.
+- **Save with `save()`, and not as two parts.** Those lose the intakes and departures as well as the findings, so a report would take late records to have had the same chance as the others, and its limits could be too low. A whole save that was written with no `departures` restores with none, so its limits don't allow for those that came before it.
 - **A revision can unbalance what's been handed out,** since it changes the shares. Within each parent, categories that are a whole record short then catch up as fast as they can between them, and those that are ahead wait.
 - **A balance that's back can go again.** Hand out two records, each alone in its category, and add new categories of 4 and 5 records. All are within one at cutoff 2, and no order could be at cutoff 3. So check `is_within_one()` at the cutoff where you stop.
 - **Records that stop at a parent have their own row in a balance,** if the parent also has children. It has the parent's path as its `category`, and `stops_here` is true. Its share is of the parent's count. It comes directly after the parent's row, before the children. The one for records with no categories has the path `[]`, and comes first.
@@ -152,6 +162,8 @@ For its estimates, a row is split by intake, and then by category, level by leve
 
 ## How even the chances are
 **In a fresh order of n records, every record has a chance of 1 in n of being at each place,** whatever the sizes, depth and listing of the categories. The same goes for a revision that's made before anything has been handed out. The draw is in whole numbers, so it's as even as the random numbers are.
+
+**Where you list an office makes no difference to which others it's likely to be sampled with,** in any call.
 
 **After a later revision, chances are only roughly equal.** That depends on how many different sizes a parent's children have, counting its own records as one child. With up to six, hardly any lean can be measured. With more, small categories beside a much larger one lean as the last two rows show. The table gives the furthest that a category's mean count got from its share, in records, at any cutoff. Each figure is from 20,000 runs (5,000 in the last row), so about 0.01 is noise. The revisions added and withdrew nothing.
 
@@ -185,7 +197,7 @@ These are for an optimized build on one core. The offices are of uneven sizes.
 - **It also grows, far more slowly, with the records times the number of children.** So for very many records, a category for each is slower still: 4 s for 100,000, and 40 s for 300,000. A revision that leaves so many out of balance can take over ten times as long.
 - **A revision may draw a parent up to fifty times** to keep its chances even, if its children have up to six sizes. So its time varies from seed to seed.
 
-An update from 300,000 records in 2,000 offices usually takes 1 to 2 s. The slowest that we've found takes about 3 s, and has offices of 773 sizes under one parent, with nothing handed out. A list of over 50,000 records is drawn by a quicker method than the table's, so a seed may not give the order that it would in a revision by hand.
+An update from 300,000 records in 2,000 offices usually takes 1 to 2 s. The slowest that we've found takes about 4 s, and has offices of 773 sizes under one parent, with nothing handed out. A list of over 50,000 records is drawn by a quicker method than the table's, so a seed may not give the order that it would in a revision by hand.
 
 With 300,000 records in 2,000 offices, recording 100,000 findings one by one and then reporting takes 0.5 s. A report on 1,000,000 records takes 1.2 s.
 
@@ -214,6 +226,10 @@ In the rules on shares, the records that stop at a parent count as one more of i
 - If anything differs, the remainder catches up and the intakes are set, as in a revision.
 - If nothing differs, the order and the generator are as they were. So giving the same records twice running changes nothing the second time, however they're listed.
 
+**Departures**
+- A fresh order has none, and nor has one that's restored from two parts.
+- Once anything has been handed out, a revision or an update adds one to each row for each of its records that's withdrawn or moved, and no more. No other call changes them, and a report shows them as they are.
+
 **Balances**
 - A balance has one row for each category that has records, one marked row for each parent that has both records of its own and children, and no others. Each has its true counts and its parent's, and `is_within_one()` is exact.
 - If every row is within one, then no category is a whole record from its share.
@@ -224,25 +240,28 @@ In the rules on shares, the records that stop at a parent count as one more of i
 - A report's cutoff and gap are right, and its rows are the whole order's and then the balance's. Each has its true size, and the true count, errors and total of its findings before the gap. A finding after the gap changes nothing in a report.
 - A row whose count is 0 has no estimates or limit, and is all unrepresented. Every other row has estimates.
 - If a row has a limit, it's no less than the errors found, and no more than those plus the records that weren't counted.
+- It's also no less than the errors found plus every uncounted record outside the row's largest intake. How much it allows for the largest intake and the departures is only tested.
 
 **Saving**
-- Any order can be saved whole as JSON and restored, with the same handed-out records, remainder, findings and intakes.
-- `restore_whole` refuses a save that has a repeated id, a finding that would be refused, or an intake that's out of range or for an unknown id. It accepts any other.
+- Any order can be saved whole as JSON and restored, with the same handed-out records, remainder, findings, intakes and departures.
+- `restore_whole` refuses a save that has a repeated id, a finding that would be refused, an intake that's out of range or for an unknown id, or a negative count of departures. It accepts any other.
 - An order that's restored from two parts has just those. Like a fresh one, it has no findings, and every intake is 0.
 
 ## What's only tested
 - The estimates' values, the unrepresented records and which rows have a limit. They're compared with cases worked by hand, and with a slow model over generated runs of calls.
 - That a fresh order's estimates average the truth, over 10,000 seeds for one shape, and that every estimate is the truth once every record has a finding.
-- The limit's value, whose chances are worked out in floating point. It's compared with exact arithmetic for every sample of up to 42 records, and for some large ones, including chances within 10^-11 of the line.
+- The limit's value, whose chances are worked out in floating point. It's compared with exact arithmetic for every sample of up to 42 records, and for some large ones, including chances within 10^-11 of the line. How it allows for departures and intakes is compared with cases worked by hand, and with the slow model.
+- That where an office is listed doesn't change which others it's sampled with, and that offices of similar sizes aren't sampled together more than by chance. Both are counted over many seeds, for parents of up to 10 and 24 offices.
+- The way round a refused list, over generated lists, and that a save with no `departures` restores.
 - That chances are equal in a fresh order. For small parents, tests work the chances out by following every way that the draw can go. For whole orders, they count over many seeds, for chosen and generated shapes.
 - That an update of up to 50,000 records draws just what one revision by hand would, and that the quicker method for a longer list gives equal chances before anything has been handed out.
 - How even the chances are after revisions, which is measured for some chosen sizes of category.
 - That 10,000 records in 200 offices take under a second, and 300,000 in 2,000 offices under a minute, and that an update of those, or 100,000 findings and a report on them, take under ten seconds (test/speed.stet).
 - That a seed repeats its order, and that a saved generator goes on where it left off.
-- That handing out records and recording findings leave the intakes alone.
+- That handing out records leaves the intakes alone.
 - That categories which are short catch up together, and not one after another.
 - That the memory for making or revising an order keeps in step with its records, however deep they are.
-- `share()`, that a balance is sorted, and which id or cutoff a refusal names, apart from a finding's. For an update, that's which id it names if several are at fault.
+- `share()`, that a balance is sorted, and which id, cutoff or category a refusal names, apart from a finding's. For an update, that's which id it names if several are at fault.
 - That calls return. Indexes and overflow are checked at run time.
 
-**That a limit holds at 95% is neither proved nor tested.** It's worked out for a simple random sample, which this order isn't. REVIEWS.md has two cases where it's often too low: after an update from over 50,000 records that brings in new offices, and after withdrawing records that are cleaner than the rest. The second also makes the estimates too low.
+**That a limit holds at 95% isn't proved, and is only tested for some cases.** It's worked out for a simple random sample, which this order isn't. Tests count the seeds for which it's too low after clean records are dropped, after a trickle of late ones, and when whole offices are in error (tests/limits.tests, test/long_updates.stet and slow/). The scripts in slow/ take a minute or two each, so `stet test --scripts` leaves them out. Build each with `stet build`, and run it.
