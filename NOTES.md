@@ -7,21 +7,18 @@ None.
 1. Every record I supply appears exactly once, until I withdraw it.
 2. Wherever I stop in a fresh order, each category is less than one record away from its share of its parent's count. So are the records that stop at a parent, taken together.
 3. A revision never changes, moves or repeats a record that I've been handed.
-4. A revision adds and withdraws just what I asked, and one that's refused changes nothing.
+4. A revision adds and withdraws just what I asked, and an update leaves the order with just my list's records. If either is refused, it changes neither the order nor the generator. An update in which anything differs is one revision, so every rule on revisions holds of it.
 5. The balance I'm shown is the true count at that cutoff. If every row of it is within one, then no category, and no parent's own records, are a whole record from their share.
-6. No record is held back because of where I listed it, or because its category is small, however often I revise. The only exception is that catching up (rule 7) comes before a small category's chance.
+6. No record is held back because its category is small, until I revise with something already handed out. Up to then, each of n records has a chance of 1 in n of being at each place, whatever the sizes and depth of the categories. After such a revision, chances may lean as README.md describes, and catching up (rule 7) comes before a small category's chance.
 7. After a revision, a parent's categories are out of balance only at a count of its records where no order of the remainder could balance them, and no record goes to a category that it would put above its share at a cutoff where a sibling is a whole record short.
-8. In a fresh order of n records, every record has a chance of 1 in n of being at each place, whatever the sizes, depth and listing of the categories. So it has after a revision that's made before anything has been handed out. After a later one, chances needn't be exactly equal.
+8. Where I list a record or an office makes no difference to its chances, or to which others it's likely to be sampled with, however often I revise.
 9. A report rests on every finding before the gap, and on none after it. The gap is the first handed-out record with no finding.
 10. Findings never affect the order, or what a revision draws, and no revision loses or changes one.
 11. In a fresh order, the whole order's estimates average the truth over seeds, at every cutoff above 0. Once every record has a finding, every estimate is the truth.
-12. An update from my latest list leaves the order with just that list's records, or is refused and changes neither the order nor the generator. If anything differs it's one revision, so the rules above hold of it.
-13. An update's three lists name every record that was added, moved or withdrawn, each once, and no other.
-14. A record that's the same in my list and the order keeps its intake.
-15. Giving the same records twice running changes nothing the second time, however they're listed, and uses no random numbers.
-16. A row's departures are exactly the withdrawals and moves from it since the first record was handed out, whether by hand or by update, and through any whole save.
-17. Where I list an office makes no difference to which others it's likely to be sampled with.
-18. A limit takes no record outside the row's largest intake to be clean unless it was counted as clean.
+12. An update's three lists name every record that was added, moved or withdrawn, each once, and no other.
+13. A record that's the same in my list and the order keeps its intake. If all are the same, however they're listed, the update changes nothing and uses no random numbers. So giving the same records twice running changes nothing the second time.
+14. A row's departures are exactly the withdrawals and moves from it since the first record was handed out, whether by hand or by update, and through any whole save.
+15. A limit takes no record outside the row's largest intake to be clean unless it was counted as clean.
 
 ## Other rules
 - A record that has been handed out can't be withdrawn or moved. The whole revision is refused, and the failure names the record.
