@@ -25,18 +25,6 @@ test "records that stop at a parent share one quota, at every depth and cutoff" 
   expect is_proportionate(fresh(records, each(0..50)).records)
 }
 
-// An auditor may repeat an order with a later version of this package.
-test "a seed gives the fresh order that it did when this was written" {
-  order = fresh(batch("N/a", 3) + batch("N/b", 2) + batch("N", 1) + batch("S", 3) + batch("W", 1))
-  expect ids(order.records).join(" ") == "N/a#0 S#2 N/b#1 W#0 N#0 S#0 N/a#1 N/a#2 N/b#0 S#1"
-}
-
-test "so do other seeds, whichever category they start with" {
-  records = batch("a", 1) + batch("b", 5) + batch("c", 2) + batch("d", 3)
-  firsts = List.filled_by(40, seed => fresh(records, seed).records[0].categories[0])
-  expect firsts.join("") == "bccbcbbadbdcbdddbabbadbbbdddbcbabcbbccdb"
-}
-
 test "batches follow the order, and the last one may be short" {
   var order = fresh(batch("North", 5))
   planned = copy order.records

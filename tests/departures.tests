@@ -1,7 +1,7 @@
 // A departure is a withdrawal or a move, once anything has been handed out.
 import random
-import /src/samples { listed }
-import /stopanywhere { Order }
+import /src/samples { batch, ids, listed }
+import /stopanywhere { Changes, Order, Record }
 
 // Lists the whole order's departures, and then each row's. A star marks a parent's own records.
 fn departures(order: Order) -> Text {
@@ -52,4 +52,30 @@ test "a refused revision counts no departures" {
   var rng = random.new(1), order = Order.restore(listed("a"), listed("b c"))
   expect order.revise(edit rng, add: listed("c"), withdraw: ["b"]) fails :duplicate_id("c")
   expect departures(order) == ":0"
+}
+
+test "a record that's moved and moved back departs from both places, and is a late one" {
+  var rng = random.new(1), order = Order.restore(listed("a:Leeds"), listed("b:Leeds c:York"))
+  for latest in [listed("a:Leeds b:York c:York"), listed("a:Leeds b:Leeds c:York")] {
+    expect order.update(latest, edit rng) == Changes { added: [], moved: ["b"], withdrawn: [] }
+  }
+
+  expect departures(order) == ":2 Leeds:1 York:1"
+  expect order.intake_of("b") == 1 and order.intake_of(each("a", "c")) == 0
+}
+
+test "a late batch is moved back by a list that drops its category, unless one is handed out" {
+  (leeds, late) = (batch("Leeds", 100), batch("Leeds/Late", 100))
+  var rng = random.new(1), order = Order.restore(leeds[..50], leeds[50..])
+  order.revise(edit rng, add: late)
+  var went_on = copy order
+  expect order.update(leeds + late, edit rng).is_empty() and order == went_on
+
+  plain = leeds + late.map(record => Record { ..record, categories: ["Leeds"] })
+  expect order.update(plain, edit rng) == Changes { added: [], moved: ids(late), withdrawn: [] }
+  expect departures(order) == ":100 Leeds:100"
+
+  next = went_on.hand_out(1)[0]
+  expect late.has(next)
+  expect went_on.update(plain, edit rng) fails :already_handed_out(id) and id == next.id
 }

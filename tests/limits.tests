@@ -38,6 +38,20 @@ test "a limit allows for departures, by update, by hand and through a whole save
   expect_both_rows(restored, size: 210, departures: 0, limit: 23)
 }
 
+test "late records take a limit away, and it comes back higher once they're withdrawn" {
+  leeds = batch("Leeds", 150)
+  var rng = random.new(1), order = Order.restore(leeds[..20], leeds[20..100])
+  for id in ids(leeds[..20]) { order.record_finding(id, 0) }
+  expect_both_rows(order, size: 100, departures: 0, limit: 12)
+
+  order.revise(edit rng, add: leeds[100..])
+  expect order.report().rows.map(row => row.unrepresented) == [50, 50]
+  expect order.report().rows.all(row => row.upper_limit is none)
+
+  order.revise(edit rng, withdraw: ids(leeds[100..]))
+  expect_both_rows(order, size: 100, departures: 50, limit: 19)
+}
+
 test "the limit still holds at 95% after an export drops only clean records" {
   set_time_limit(120s)
   leeds = batch("Leeds", 1_000)

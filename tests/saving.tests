@@ -60,6 +60,22 @@ test "a save is refused for a negative count of departures, even if the sum isn'
     and "{problem}" == `the departures from "North/Leeds" are negative`
 }
 
+test "a save's ids are checked first, and then its findings, intakes and departures" {
+  var saved = SavedOrder { handed_out: lettered("a"), remainder: lettered("bb") }
+  saved.findings["b"] = 0
+  saved.intakes["a"] = 1
+  saved.departures[["Leeds"]] = -1
+  expect Order.restore_whole(saved) fails :duplicate_id("b")
+  saved.remainder = lettered("b")
+  expect Order.restore_whole(saved) fails :not_handed_out("b")
+  saved.findings.clear()
+  expect Order.restore_whole(saved) fails :intake_out_of_range("a")
+  saved.intakes.clear()
+  expect Order.restore_whole(saved) fails :negative_departures(category) and category == ["Leeds"]
+  saved.departures.clear()
+  expect Order.restore_whole(saved) == Order.restore(lettered("a"), lettered("b"))
+}
+
 test "a save is written as it always has been, with the departures after it" {
   var rng = random.new(1), order = Order.restore(lettered("a"), batch("North/Leeds", 1))
   order.record_finding("a", -5)
