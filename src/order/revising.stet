@@ -1,0 +1,222 @@
+// Adds and withdraws records, and keeps the intakes and departures that this leaves.
+part of stopanywhere
+
+// Withdraws the records with the given ids, adds the new ones, and draws the whole remainder again.
+// To move a waiting record to another category, withdraw it and add it in the same call.
+//
+// The records that have been handed out stay as they are, and count toward their categories' new
+// shares. So a category that's now behind catches up first, and one that's ahead waits. The balance
+// can come back and go again, so check it at the cutoff where you stop.
+pub fn Order.revise(edit self, edit rng: Rng, add: [Record] = [], withdraw: [Text] = [])
+    fails Problem {
+  spec wanted = (old self).remainder().filter(record => not withdraw.has(record.id)) + add
+
+  claim succeeds
+    == ((old self).can_withdraw(withdraw) and has_distinct_ids((old self).handed_out() + wanted))
+
+  // The records that were handed out aren't disturbed.
+  claim @handed_out() == (old self).handed_out()
+
+  // The remainder has just the records that were asked for, or else nothing has changed.
+  claim if succeeds { is_permutation(@remainder(), wanted) } else { identical(self, old self) }
+
+  // The records that are added or moved get a new intake, and the others keep theirs.
+  claim if succeeds {
+    every record in @records {
+      @intake_of(record.id)
+        == if has_id(add, record.id) { @handed_out_count } else { (old self).intake_of(record.id) }
+    }
+  }
+
+  // Each record that's withdrawn or moved is one departure from every row that it was in.
+  claim if succeeds {
+    @has_departed(old self, (old self).remainder().filter(record => withdraw.has(record.id)))
+  }
+
+  // What's drawn depends on just the records and the random numbers, and so on no finding.
+  claim if succeeds {
+    (drawn, rng_after) = draw((old self).handed_out(), wanted, old rng, :standard)
+    identical(@remainder(), drawn[..]) and identical(rng, rng_after)
+  }
+
+  // An auditor needn't repeat the calls that were refused.
+  claim if fails { identical(rng, old rng) }
+
+  // Inside every parent, the remainder never puts a category a whole record above its share. At a
+  // cutoff where one is a whole record short, it has put no sibling above its share at all.
+  claim if succeeds {
+    every parent: List<Text> {
+      catches_up(inside(@handed_out(), parent), inside(@remainder(), parent), parent.size)
+    }
+  }
+
+  // So a parent is only out of balance at a count where no order of the remainder could balance it.
+  claim every parent: List<Text> {
+    if succeeds {
+      is_balanced_where_possible(
+        inside(@handed_out(), parent),
+        inside(@remainder(), parent),
+        parent.size,
+      )
+    }
+  } by {
+    // This follows from the claim above.
+    proportion.catching_up_is_best(
+      inside(@handed_out(), parent),
+      inside(@remainder(), parent),
+      parent.size,
+    )
+  }
+
+  // Drawing the same records again never costs an order its balance.
+  claim if succeeds
+      and add.is_empty()
+      and withdraw.is_empty()
+      and is_balanced_throughout(old @records) {
+    is_balanced_throughout(@records)
+  } by {
+    proportion.redraw_keeps_balance(@handed_out(), (old self).remainder(), @remainder())
+  }
+
+  @redraw(edit rng, add, withdraw, :standard)
+}
+
+fn Order.redraw(edit self, edit rng: Rng, add: [Record], withdraw: [Text], method: Method)
+    fails Problem {
+  spec wanted = (old self).remainder().filter(record => not withdraw.has(record.id)) + add
+
+  claim succeeds
+    == ((old self).can_withdraw(withdraw) and has_distinct_ids((old self).handed_out() + wanted))
+
+  claim if not (old self).can_withdraw(withdraw)
+      and every id in withdraw { has_id(old @records, id) } {
+    fails :already_handed_out(id) and withdraw.has(id) and has_id(@handed_out(), id)
+  }
+
+  claim if fails { identical(self, old self) and identical(rng, old rng) }
+  claim @handed_out() == (old self).handed_out()
+  claim if succeeds { is_permutation(@remainder(), wanted) }
+  claim if succeeds { has_same_records(@records, (old self).handed_out() + wanted) }
+  claim if succeeds {
+    every record in @records {
+      @intake_of(record.id)
+        == if has_id(add, record.id) { @handed_out_count } else { (old self).intake_of(record.id) }
+    }
+  }
+
+  claim if succeeds {
+    @has_departed(old self, (old self).remainder().filter(record => withdraw.has(record.id)))
+  }
+
+  claim if succeeds {
+    (drawn, rng_after) = draw((old self).handed_out(), wanted, old rng, method)
+    identical(@remainder(), drawn[..]) and identical(rng, rng_after)
+  }
+
+  claim if succeeds {
+    every parent: List<Text> {
+      catches_up(inside(@handed_out(), parent), inside(@remainder(), parent), parent.size)
+    }
+  }
+
+  waiting = @remainder_without(withdraw) + add
+  check_ids(@handed_out() + waiting)
+  remainder = nesting.arrange(@handed_out(), waiting, edit rng, method)
+  if @handed_out_count > 0 { departures.add(edit @departures, @waiting_among(withdraw)) }
+  @replace_remainder(remainder, add)
+}
+
+// `added` has those records of the new remainder that get a new intake.
+fn Order.replace_remainder(edit self, take remainder: List<Record>, added: [Record]) fails Problem {
+  proved require has_distinct_ids(@handed_out() + remainder)
+  proved require every record in added { remainder.has(record) }
+  claim succeeds and @handed_out_count == old @handed_out_count
+  claim identical(@records, (old self).handed_out() + remainder)
+  claim every record in @records {
+    @intake_of(record.id)
+      == if has_id(added, record.id) {
+        @handed_out_count
+      } else {
+        (old @late_intakes).get(record.id) else 0
+      }
+  }
+
+  records = @handed_out() + remainder
+  positions = positions_of(records)
+  @late_intakes.retain((id, _) => positions.has(id))
+  if @handed_out_count > 0 { set_intakes(edit @late_intakes, added, @handed_out_count) }
+  @positions = positions
+  @records = records
+}
+
+fn set_intakes(edit intakes: Map<Text, Size>, records: [Record], intake: Size) {
+  claim every id: Text {
+    intakes.get(id) == if has_id(records, id) { intake } else { (old intakes).get(id) }
+  }
+
+  for record in records { intakes[record.id] = intake }
+}
+
+fn Order.remainder_without(self, ids: [Text]) -> List<Record> fails Problem {
+  claim succeeds == @can_withdraw(ids)
+  claim if succeeds {
+    result == @remainder().filter(record => not ids.has(record.id))
+  }
+
+  for id in ids {
+    // Ignoring a mistyped id would leave the record that was meant in the order.
+    if @position_of(id) < @handed_out_count { fail :already_handed_out(id) }
+  }
+
+  withdrawn = Set.of(ids)
+  @remainder().filter(record => not withdrawn.has(record.id))
+}
+
+fn Order.waiting_among(self, ids: [Text]) -> List<Record> {
+  claim result == @remainder().filter(record => ids.has(record.id))
+
+  named = Set.of(ids)
+  @remainder().filter(record => named.has(record.id))
+}
+
+// Returns how many records had been handed out when this one was last added or moved, or none if no
+// record has the id.
+pub fn Order.intake_of(self, id: Str) -> Size? {
+  claim (result is not none) == has_id(@records, id)
+
+  if not @positions.has(id) { return none }
+  @late_intakes.get(id) else 0
+}
+
+fn Order.intakes(self) -> List<Size> {
+  claim result.size == @records.size
+  claim every at, intake in result { @intake_of(@records[at].id) == intake }
+
+  @records.map(record => @late_intakes.get(record.id) else 0)
+}
+
+// This is for claims, which can't make a call that edits its argument.
+fn draw(done: [Record], waiting: [Record], take rng: Rng, method: Method) -> (List<Record>, Rng) {
+  remainder = nesting.arrange(done, waiting, edit rng, method)
+  (remainder, rng)
+}
+
+pub spec fn Order.can_withdraw(self, ids: [Text]) -> Bool {
+  every id in ids { has_id(@records, id) and not has_id(@handed_out(), id) }
+}
+
+// The departures from a category, or with `stops_here`, from just the records that stop at it.
+pub spec fn Order.departures_from(self, category: [Text], stops_here: Bool) -> Int {
+  from_row(@departures, category, stops_here)
+}
+
+pub spec fn Order.has_no_departures(self) -> Bool {
+  every category: List<Text> {
+    every stops_here: Bool { @departures_from(category, stops_here) == 0 }
+  }
+}
+
+// Whether the departures since `before` are just these records, or none if nothing is handed out.
+pub spec fn Order.has_departed(self, before: Order, records: [Record]) -> Bool {
+  are_added(@departures, before.departures, if @handed_out_count > 0 { records } else { [] })
+}
