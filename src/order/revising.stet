@@ -9,48 +9,20 @@ part of stopanywhere
 // can come back and go again, so check it at the cutoff where you stop.
 pub fn Order.revise(edit self, edit rng: Rng, add: [Record] = [], withdraw: [Text] = [])
     fails Problem {
-  spec wanted = (old self).remainder().filter(record => not withdraw.has(record.id)) + add
+  claim succeeds == (old self).can_revise(add, withdraw)
+  claim if succeeds { @is_revision_of(old self, add, withdraw) }
 
-  claim succeeds
-    == ((old self).can_withdraw(withdraw) and has_distinct_ids((old self).handed_out() + wanted))
-
-  // The records that were handed out aren't disturbed.
-  claim @handed_out() == (old self).handed_out()
-
-  // The remainder has just the records that were asked for, or else nothing has changed.
-  claim if succeeds { is_permutation(@remainder(), wanted) } else { identical(self, old self) }
-
-  // The records that are added or moved get a new intake, and the others keep theirs.
-  claim if succeeds {
-    every record in @records {
-      @intake_of(record.id)
-        == if has_id(add, record.id) { @handed_out_count } else { (old self).intake_of(record.id) }
-    }
-  }
-
-  // Each record that's withdrawn or moved is one departure from every row that it was in.
-  claim if succeeds {
-    @has_departed(old self, (old self).remainder().filter(record => withdraw.has(record.id)))
-  }
+  // An auditor needn't repeat the calls that were refused.
+  claim if fails { identical(self, old self) and identical(rng, old rng) }
 
   // What's drawn depends on just the records and the random numbers, and so on no finding.
   claim if succeeds {
-    (drawn, rng_after) = draw((old self).handed_out(), wanted, old rng, :standard)
+    waiting = (old self).waiting_after(add, withdraw)
+    (drawn, rng_after) = draw_for_claims((old self).handed_out(), waiting, old rng, :standard)
     identical(@remainder(), drawn[..]) and identical(rng, rng_after)
   }
 
-  // An auditor needn't repeat the calls that were refused.
-  claim if fails { identical(rng, old rng) }
-
-  // Inside every parent, the remainder never puts a category a whole record above its share. At a
-  // cutoff where one is a whole record short, it has put no sibling above its share at all.
-  claim if succeeds {
-    every parent: List<Text> {
-      catches_up(inside(@handed_out(), parent), inside(@remainder(), parent), parent.size)
-    }
-  }
-
-  // So a parent is only out of balance at a count where no order of the remainder could balance it.
+  // A parent is only out of balance at a count where no order of the remainder could balance it.
   claim every parent: List<Text> {
     if succeeds {
       is_balanced_where_possible(
@@ -60,7 +32,7 @@ pub fn Order.revise(edit self, edit rng: Rng, add: [Record] = [], withdraw: [Tex
       )
     }
   } by {
-    // This follows from the claim above.
+    // This follows from the remainder's catching up.
     proportion.catching_up_is_best(
       inside(@handed_out(), parent),
       inside(@remainder(), parent),
@@ -81,42 +53,26 @@ pub fn Order.revise(edit self, edit rng: Rng, add: [Record] = [], withdraw: [Tex
   @redraw(edit rng, add, withdraw, :standard)
 }
 
+// Makes a revision, for `revise` or `update`.
 fn Order.redraw(edit self, edit rng: Rng, add: [Record], withdraw: [Text], method: Method)
     fails Problem {
-  spec wanted = (old self).remainder().filter(record => not withdraw.has(record.id)) + add
+  spec wanted = (old self).waiting_after(add, withdraw)
 
-  claim succeeds
-    == ((old self).can_withdraw(withdraw) and has_distinct_ids((old self).handed_out() + wanted))
+  claim succeeds == (old self).can_revise(add, withdraw)
+  claim if succeeds {
+    (drawn, rng_after) = draw_for_claims((old self).handed_out(), wanted, old rng, method)
+    @is_revision_of(old self, add, withdraw)
+      and identical(@remainder(), drawn[..])
+      and identical(rng, rng_after)
+  } else {
+    identical(self, old self) and identical(rng, old rng)
+  }
 
+  // An update needs these two as well.
+  claim if succeeds { has_same_records(@records, (old self).handed_out() + wanted) }
   claim if not (old self).can_withdraw(withdraw)
       and every id in withdraw { has_id(old @records, id) } {
     fails :already_handed_out(id) and withdraw.has(id) and has_id(@handed_out(), id)
-  }
-
-  claim if fails { identical(self, old self) and identical(rng, old rng) }
-  claim @handed_out() == (old self).handed_out()
-  claim if succeeds { is_permutation(@remainder(), wanted) }
-  claim if succeeds { has_same_records(@records, (old self).handed_out() + wanted) }
-  claim if succeeds {
-    every record in @records {
-      @intake_of(record.id)
-        == if has_id(add, record.id) { @handed_out_count } else { (old self).intake_of(record.id) }
-    }
-  }
-
-  claim if succeeds {
-    @has_departed(old self, (old self).remainder().filter(record => withdraw.has(record.id)))
-  }
-
-  claim if succeeds {
-    (drawn, rng_after) = draw((old self).handed_out(), wanted, old rng, method)
-    identical(@remainder(), drawn[..]) and identical(rng, rng_after)
-  }
-
-  claim if succeeds {
-    every parent: List<Text> {
-      catches_up(inside(@handed_out(), parent), inside(@remainder(), parent), parent.size)
-    }
   }
 
   waiting = @remainder_without(withdraw) + add
@@ -195,10 +151,44 @@ fn Order.intakes(self) -> List<Size> {
   @records.map(record => @late_intakes.get(record.id) else 0)
 }
 
-// This is for claims, which can't make a call that edits its argument.
-fn draw(done: [Record], waiting: [Record], take rng: Rng, method: Method) -> (List<Record>, Rng) {
+// Returns what `nesting.arrange` would draw, and the generator afterward. Only claims use it, since
+// they can't make a call that edits its argument.
+fn draw_for_claims(
+  done: [Record],
+  waiting: [Record],
+  take rng: Rng,
+  method: Method,
+) -> (List<Record>, Rng) {
   remainder = nesting.arrange(done, waiting, edit rng, method)
   (remainder, rng)
+}
+
+// What every revision makes true, whether it's by hand or by an update.
+spec fn Order.is_revision_of(self, before: Order, add: [Record], withdraw: [Text]) -> Bool {
+  // The records that were handed out aren't disturbed.
+  @handed_out() == before.handed_out()
+    // The remainder has just the records that were asked for.
+    and is_permutation(@remainder(), before.waiting_after(add, withdraw))
+    // The records that are added or moved get a new intake, and the others keep theirs.
+    and (every record in @records {
+      @intake_of(record.id)
+        == if has_id(add, record.id) { @handed_out_count } else { before.intake_of(record.id) }
+    })
+    // Each record that's withdrawn or moved is one departure from every row that it was in.
+    and @has_departed(before, before.remainder().filter(record => withdraw.has(record.id)))
+    // Inside every parent, the remainder never puts a category a whole record above its share. At a
+    // cutoff where one is a whole record short, it has put no sibling above its share at all.
+    and every parent: List<Text> {
+      catches_up(inside(@handed_out(), parent), inside(@remainder(), parent), parent.size)
+    }
+}
+
+spec fn Order.waiting_after(self, add: [Record], withdraw: [Text]) -> [Record] {
+  @remainder().filter(record => not withdraw.has(record.id)) + add
+}
+
+spec fn Order.can_revise(self, add: [Record], withdraw: [Text]) -> Bool {
+  @can_withdraw(withdraw) and has_distinct_ids(@handed_out() + @waiting_after(add, withdraw))
 }
 
 pub spec fn Order.can_withdraw(self, ids: [Text]) -> Bool {

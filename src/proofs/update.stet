@@ -7,7 +7,7 @@ proof fn revision_gives_the_list(order: Order, latest: [Record], add: [Record], 
   require withdraw
     == order.records.filter(record => not latest.has(record)).map(record => record.id)
 
-  spec wanted = order.remainder().filter(record => not withdraw.has(record.id)) + add
+  spec wanted = order.waiting_after(add, withdraw)
 
   claim every id in withdraw { has_id(order.records, id) }
   claim every record in order.records { withdraw.has(record.id) == not latest.has(record) }
