@@ -75,11 +75,44 @@ fn Order.redraw(edit self, edit rng: Rng, add: [Record], withdraw: [Text], metho
     fails :already_handed_out(id) and withdraw.has(id) and has_id(@handed_out(), id)
   }
 
-  waiting = @remainder_without(withdraw) + add
+  @check_withdrawals(withdraw)
+  Split { staying, departing } = take @split_remainder(withdraw)
+  waiting = staying + add
   check_ids(@handed_out() + waiting)
   remainder = nesting.arrange(@handed_out(), waiting, edit rng, method)
-  if @handed_out_count > 0 { departures.add(edit @departures, @waiting_among(withdraw)) }
+  departures.add(edit @departures, departing)
   @replace_remainder(remainder, add)
+}
+
+fn Order.check_withdrawals(self, ids: [Text]) fails Problem {
+  claim succeeds == @can_withdraw(ids)
+
+  for id in ids {
+    // Ignoring a mistyped id would leave the record that was meant in the order.
+    if @position_of(id) < @handed_out_count { fail :already_handed_out(id) }
+  }
+}
+
+// A record that's withdrawn before anything has been handed out is in neither list.
+data Split { staying: List<Record>, departing: List<Record> }
+
+fn Order.split_remainder(self, withdraw: [Text]) -> Split {
+  spec leaving = @remainder().filter(record => withdraw.has(record.id))
+
+  claim result.staying == @remainder().filter(record => not withdraw.has(record.id))
+  claim result.departing == if @handed_out_count > 0 { leaving } else { [] }
+
+  withdrawn = Set.of(withdraw)
+  var staying = List<Record>(), departing = List<Record>()
+  for record in @remainder() {
+    if not withdrawn.has(record.id) {
+      staying.push(record)
+    } else if @handed_out_count > 0 {
+      departing.push(record)
+    }
+  }
+
+  Split { staying, departing }
 }
 
 // `added` has those records of the new remainder that get a new intake.
@@ -111,28 +144,6 @@ fn set_intakes(edit intakes: Map<Text, Size>, records: [Record], intake: Size) {
   }
 
   for record in records { intakes[record.id] = intake }
-}
-
-fn Order.remainder_without(self, ids: [Text]) -> List<Record> fails Problem {
-  claim succeeds == @can_withdraw(ids)
-  claim if succeeds {
-    result == @remainder().filter(record => not ids.has(record.id))
-  }
-
-  for id in ids {
-    // Ignoring a mistyped id would leave the record that was meant in the order.
-    if @position_of(id) < @handed_out_count { fail :already_handed_out(id) }
-  }
-
-  withdrawn = Set.of(ids)
-  @remainder().filter(record => not withdrawn.has(record.id))
-}
-
-fn Order.waiting_among(self, ids: [Text]) -> List<Record> {
-  claim result == @remainder().filter(record => ids.has(record.id))
-
-  named = Set.of(ids)
-  @remainder().filter(record => named.has(record.id))
 }
 
 // Returns how many records had been handed out when this one was last added or moved, or none if no
