@@ -104,33 +104,16 @@ fn Order.compare(self, latest: [Record]) -> Difference fails Problem {
         == @records.filter(record => not latest.has(record)).map(record => record.id)
   }
 
-  listed = positions_of(latest)
+  latest_positions = positions_of(latest)
   incoming = missing_from(@records, @positions, latest)
-  outgoing = missing_from(latest, listed, @records)
+  outgoing = missing_from(latest, latest_positions, @records)
   changes = Changes {
     added: ids_of(incoming.filter(record => not @positions.has(record.id))),
     moved: ids_of(incoming.filter(record => @positions.has(record.id))),
-    withdrawn: ids_of(outgoing.filter(record => not listed.has(record.id))),
+    withdrawn: ids_of(outgoing.filter(record => not latest_positions.has(record.id))),
   }
 
-  proof filter_twice(
-    latest,
-    record => not @records.has(record),
-    record => not @positions.has(record.id),
-    record => not has_id(@records, record.id),
-  )
-  proof filter_twice(
-    latest,
-    record => not @records.has(record),
-    record => @positions.has(record.id),
-    record => has_id(@records, record.id) and not @records.has(record),
-  )
-  proof filter_twice(
-    @records,
-    record => not latest.has(record),
-    record => not listed.has(record.id),
-    record => not has_id(latest, record.id),
-  )
+  proof ids_tell_changes_apart(@records, @positions, latest, latest_positions)
   Difference { changes, add: incoming, withdraw: ids_of(outgoing) }
 }
 

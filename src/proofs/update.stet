@@ -45,6 +45,45 @@ proof fn count_of_id(records: [Record], is_kept: fn(Record) -> Bool, id: Text) {
   if records.size > 0 { count_of_id(records[1..], is_kept, id) }
 }
 
+// Of the records that differ, those whose id is on both sides have moved.
+proof fn ids_tell_changes_apart(
+  before: [Record],
+  positions: Map<Text, Size>,
+  latest: [Record],
+  latest_positions: Map<Text, Size>,
+) {
+  require is_index_of(positions, before) and is_index_of(latest_positions, latest)
+
+  spec incoming = latest.filter(record => not before.has(record))
+  spec outgoing = before.filter(record => not latest.has(record))
+
+  claim incoming.filter(record => not positions.has(record.id))
+    == latest.filter(record => not has_id(before, record.id))
+  claim incoming.filter(record => positions.has(record.id))
+    == latest.filter(record => has_id(before, record.id) and not before.has(record))
+  claim outgoing.filter(record => not latest_positions.has(record.id))
+    == before.filter(record => not has_id(latest, record.id))
+
+  filter_twice(
+    latest,
+    record => not before.has(record),
+    record => not positions.has(record.id),
+    record => not has_id(before, record.id),
+  )
+  filter_twice(
+    latest,
+    record => not before.has(record),
+    record => positions.has(record.id),
+    record => has_id(before, record.id) and not before.has(record),
+  )
+  filter_twice(
+    before,
+    record => not latest.has(record),
+    record => not latest_positions.has(record.id),
+    record => not has_id(latest, record.id),
+  )
+}
+
 proof fn filter_twice(
   records: [Record],
   first: fn(Record) -> Bool,
