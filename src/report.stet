@@ -4,7 +4,7 @@ part proofs/report
 import ./balance
 import ./departures { Departures, from_row, totals }
 import ./estimate { Entry, Tally }
-import ./limit
+import ./limit { size_of, uncounted_outside }
 import ./record { Record }
 
 pub data Report {
@@ -70,12 +70,12 @@ pub fn rows(
   departed_inside = totals(departures)
   var report: List<ReportRow> = [row_for([], false, entries, departed_inside.get([]) else 0)]
   proof row_is_true(report[0], order, findings, entries, entries)
-  proof limit_is_wary(report[0], order, intakes, findings, entries, entries)
+  proof row_trusts_one_intake(report[0], order, intakes, findings, entries, entries)
   for balance.Balance { category, stops_here, .. } in balance.at_cutoff(order, findings.size) {
     departed = if stops_here { departures.get(category) } else { departed_inside.get(category) }
     row = row_for(category, stops_here, members[category], departed else 0)
     proof row_is_true(row, order, findings, entries, members[category])
-    proof limit_is_wary(row, order, intakes, findings, entries, members[category])
+    proof row_trusts_one_intake(row, order, intakes, findings, entries, members[category])
     report.push(row)
   }
 
@@ -110,12 +110,12 @@ fn row_for(category: [Text], stops_here: Bool, inside: [Entry], departures: Int)
   claim result.category == category and result.stops_here == stops_here and result.is_coherent()
   claim result.departures == departures
   claim if result.upper_limit is some(most) {
-    covers_other_intakes(most, inside.filter(entry => is_listed(entry, category, stops_here)))
+    limit.trusts_one_intake(most, inside.filter(entry => is_in_row(entry, category, stops_here)))
   }
 
-  claim result.counts(inside.filter(entry => is_listed(entry, category, stops_here)))
+  claim result.counts(inside.filter(entry => is_in_row(entry, category, stops_here)))
 
-  entries = inside.filter(entry => is_listed(entry, category, stops_here))
+  entries = inside.filter(entry => is_in_row(entry, category, stops_here))
   group = estimate.split_by_intake(entries, category.size)
   Tally { size, count, errors, total } = group.tally
   ReportRow {
@@ -129,42 +129,11 @@ fn row_for(category: [Text], stops_here: Bool, inside: [Entry], departures: Int)
     estimated_errors: group.estimate?.errors,
     unrepresented: group.unrepresented,
     departures,
-    upper_limit: if count > 0 and group.is_balanced {
-      limit_for(entries, departures)
-    } else {
-      none
-    },
+    upper_limit: limit.for_row(entries, group, departures),
   }
 }
 
-// Each intake has had its own chances of being reviewed, so a sample of one says nothing of
-// another. The largest is taken as a sample, and any other record may be an error unless it was
-// found clean.
-fn limit_for(entries: [Entry], departures: Int) -> Int {
-  claim covers_other_intakes(result, entries)
-
-  largest = largest_intake(entries)
-  sample = estimate.tally_of(entries.filter(entry => entry.intake == largest))
-  limit.upper(sample.size, sample.count, sample.errors, departures)
-    + entries.count(entry => entry.intake != largest and entry.finding != 0)
-}
-
-// The earliest wins a tie.
-fn largest_intake(entries: [Entry]) -> Size {
-  require not entries.is_empty()
-  claim is_largest(result, entries)
-
-  var sizes = Map<Size, Int>()
-  for at, entry in entries {
-    invariant every intake: Size { (sizes.get(intake) else 0) == size_of(intake, entries[..at]) }
-
-    sizes.increment(entry.intake)
-  }
-
-  sizes.keys().min_by(intake => (-sizes[intake], intake)) else panic("there's an entry")
-}
-
-fn is_listed(entry: Entry, category: [Text], stops_here: Bool) -> Bool {
+fn is_in_row(entry: Entry, category: [Text], stops_here: Bool) -> Bool {
   not stops_here or entry.record.categories.size == category.size
 }
 

@@ -83,7 +83,7 @@ fn upper_limit(items: [Item], departures: Int) -> Int {
   own = if count == 0 {
     most
   } else {
-    min(limit.upper(largest.size + departures, count, errors), most)
+    min(limit.for_sample(largest.size + departures, count, errors), most)
   }
 
   others = items.filter(item => item.intake != largest[0].intake)

@@ -24,7 +24,7 @@ proof fn row_is_true(
 ) {
   require are_entries_of(entries, order, findings)
   require identical(inside, entries.filter(entry => entry.record.is_in(row.category))[..])
-  require row.counts(inside.filter(entry => is_listed(entry, row.category, row.stops_here)))
+  require row.counts(inside.filter(entry => is_in_row(entry, row.category, row.stops_here)))
   claim row.is_true_of(order, findings)
 
   prefix_is_counted(row, order, findings, entries, entries.size)
@@ -41,7 +41,7 @@ proof fn prefix_is_counted(
 
   spec listed = entries[..end]
     .filter(entry => entry.record.is_in(row.category))
-    .filter(entry => is_listed(entry, row.category, row.stops_here))
+    .filter(entry => is_in_row(entry, row.category, row.stops_here))
   spec cutoff = min(end, findings.size)
 
   claim listed.size == order[..end].count(record => row.has(record))
@@ -55,29 +55,7 @@ proof fn prefix_is_counted(
   if end > 0 { prefix_is_counted(row, order, findings, entries, end - 1) }
 }
 
-spec fn size_of(intake: Size, entries: [Entry]) -> Int {
-  entries.count(entry => entry.intake == intake)
-}
-
-spec fn is_largest(intake: Size, entries: [Entry]) -> Bool {
-  every other: Size {
-    size_of(other, entries) + Int(other < intake) <= size_of(intake, entries)
-  }
-}
-
-spec fn uncounted_outside(intake: Size, entries: [Entry]) -> Int {
-  entries.count(entry => entry.finding is none and entry.intake != intake)
-}
-
-spec fn covers_other_intakes(most: Int, entries: [Entry]) -> Bool {
-  any largest: Size {
-    is_largest(largest, entries)
-      and most
-        >= entries.count(entry => (entry.finding else 0) != 0) + uncounted_outside(largest, entries)
-  }
-}
-
-proof fn limit_is_wary(
+proof fn row_trusts_one_intake(
   row: ReportRow,
   order: [Record],
   intakes: [Size],
@@ -85,13 +63,13 @@ proof fn limit_is_wary(
   entries: [Entry],
   inside: [Entry],
 ) {
-  spec listed = inside.filter(entry => is_listed(entry, row.category, row.stops_here))
+  spec listed = inside.filter(entry => is_in_row(entry, row.category, row.stops_here))
 
   require are_entries_of(entries, order, findings) and intakes.size == order.size
   require every at, entry in entries { entry.intake == intakes[at] }
   require identical(inside, entries.filter(entry => entry.record.is_in(row.category))[..])
   require row.counts(listed)
-  require if row.upper_limit is some(most) { covers_other_intakes(most, listed) }
+  require if row.upper_limit is some(most) { limit.trusts_one_intake(most, listed) }
 
   claim row.trusts_one_intake(order, intakes, findings.size)
 
@@ -119,7 +97,7 @@ proof fn intake_is_counted(
 
   spec listed = entries[..end]
     .filter(entry => entry.record.is_in(row.category))
-    .filter(entry => is_listed(entry, row.category, row.stops_here))
+    .filter(entry => is_in_row(entry, row.category, row.stops_here))
 
   claim size_of(intake, listed)
     == range_list(0, end).count(at => row.has(order[at]) and intakes[at] == intake)
