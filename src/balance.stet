@@ -1,4 +1,5 @@
 // Counts how each category stands at a cutoff.
+import ./counts { Count, RowCounts }
 import ./quota { is_near_share }
 import ./record { Record, count_in, count_stopping_at, parent_of }
 
@@ -35,11 +36,9 @@ pub fn at_cutoff(order: [Record], cutoff: Size) -> List<Balance> {
   claim lists_each_once(result)
 
   sizes = tally(order)
-  counts = tally(order[..cutoff])
-  own_sizes = tally_own(order)
-  own_counts = tally_own(order[..cutoff])
+  counted = tally(order[..cutoff])
   var balances = List<Balance>()
-  for category, size in sizes {
+  for category, Count { all: size, own: own_size } in sizes.by_category {
     invariant every balance in balances { balance.is_true_of(order, cutoff) }
     invariant every listed: List<Text> {
       every stops_here: Bool {
@@ -48,23 +47,23 @@ pub fn at_cutoff(order: [Record], cutoff: Size) -> List<Balance> {
       }
     }
 
-    count = counts.get(category) else 0
+    count = counted.get(category)
     if not category.is_empty() {
       parent = category[..category.size - 1]
       balances.push(Balance {
         category,
         count,
         size,
-        parent_count: counts.get(parent) else 0,
-        parent_size: sizes[parent],
+        parent_count: counted.get(parent),
+        parent_size: sizes.get(parent),
       })
     }
 
-    if own_sizes.get(category) is some(own_size) and own_size < size {
+    if 0 < own_size < size {
       balances.push(Balance {
         category,
         stops_here: true,
-        count: own_counts.get(category) else 0,
+        count: counted.get(category, stops_here: true),
         size: own_size,
         parent_count: count,
         parent_size: size,
@@ -76,38 +75,25 @@ pub fn at_cutoff(order: [Record], cutoff: Size) -> List<Balance> {
   balances
 }
 
-// Counts the records in each category that has any. Every record is in the category [].
-fn tally(records: [Record]) -> Map<List<Text>, Int> {
-  claim every category: List<Text> { (result.get(category) else 0) == count_in(records, category) }
-  claim every _, count in result { count > 0 }
+fn tally(records: [Record]) -> RowCounts {
+  claim has_counted(result, records)
 
-  var counts = Map<List<Text>, Int>()
+  var rows = RowCounts.new()
   for at, record in records {
-    for depth in 0..record.categories.size + 1 {
-      invariant every category: List<Text> {
-        (counts.get(category) else 0)
-          == count_in(records[..at], category)
-            + Int(category.size < depth and record.is_in(category))
-      }
+    invariant has_counted(rows, records[..at])
 
-      counts.increment(record.categories[..depth])
-    }
+    rows.add(record.categories, 1)
   }
 
-  counts
+  rows
 }
 
-// Counts the records that stop at each category, where any do.
-fn tally_own(records: [Record]) -> Map<List<Text>, Int> {
-  claim every category: List<Text> {
-    (result.get(category) else 0) == count_stopping_at(records, category)
+spec fn has_counted(rows: RowCounts, records: [Record]) -> Bool {
+  every category: List<Text> {
+    rows.get(category) == count_in(records, category)
+      and rows.get(category, stops_here: true) == count_stopping_at(records, category)
+      and rows.by_category.has(category) == (count_in(records, category) > 0)
   }
-
-  claim every _, count in result { count > 0 }
-
-  var counts = Map<List<Text>, Int>()
-  for record in records { counts.increment(record.categories) }
-  counts
 }
 
 // Whether just the rows that are needed are listed, and all the counts are right.

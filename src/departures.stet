@@ -1,4 +1,5 @@
 // Counts the records that have been withdrawn or moved from each category.
+import ./counts { RowCounts }
 import ./record { Record, count_in, count_stopping_at }
 
 // The departures, by all the categories that each record had. So one from North/Leeds is kept under
@@ -18,26 +19,28 @@ pub fn add(edit departures: Departures, records: [Record]) {
   }
 }
 
-// Returns each category's departures, with those of the categories inside it.
-pub fn totals(departures: Departures) -> Map<List<Text>, Int> {
+pub fn by_row(departures: Departures) -> RowCounts {
   claim every category: List<Text> {
-    (result.get(category) else 0) == from_row(departures, category, false)
-  }
-
-  var sums = Map<List<Text>, Int>()
-  entries = departures.entry_list()
-  for at, MapEntry { key: path, value: count } in entries {
-    for depth in 0..path.size + 1 {
-      invariant every category: List<Text> {
-        (sums.get(category) else 0)
-          == sum_inside(entries[..at + Int(category.size < depth)], category)
-      }
-
-      sums.get_or_insert(path[..depth], 0) += count
+    every stops_here: Bool {
+      result.get(category, stops_here) == from_row(departures, category, stops_here)
     }
   }
 
-  sums
+  var rows = RowCounts.new()
+  spec var done = 0
+  for path, count in departures {
+    invariant done == departures.size - _rest.size()
+    invariant every category: List<Text> {
+      rows.get(category) == sum_inside(departures.entry_list()[..done], category)
+        and rows.get(category, true)
+          == if _rest.has(category) { 0 } else { departures.get(category) else 0 }
+    }
+
+    rows.add(path, count)
+    spec done += 1
+  }
+
+  rows
 }
 
 // A row is a category, or with `stops_here`, just the records that stop at it.

@@ -7,6 +7,20 @@ pub data Record { id: Text, categories: List<Text> = [] }
 // Returns the name of the record's category at this depth, or none if it isn't nested that deeply.
 pub fn Record.name_at(self, depth: Size) -> Text? { @categories.get(depth) }
 
+// Goes through each category that holds a record with this path, from [] down to the path itself.
+pub fn categories_along(path: [Text]) -> PathWalk { PathWalk { path, depth: 0 } }
+
+// The categories with fewer names than `depth` have been visited.
+pub type PathWalk { pub readonly path: [Text], pub readonly depth: Size }
+
+pub PathWalk is Iterator {
+  fn next(edit self) -> [Text]? {
+    if @depth > @path.size { return none }
+    @depth += 1
+    @path[..@depth - 1]
+  }
+}
+
 // A category is named by its whole path, and holds the records of the categories inside it. Every
 // record is in the category [].
 pub spec fn Record.is_in(self, category: [Text]) -> Bool { category.is_prefix_of(@categories) }

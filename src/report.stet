@@ -2,10 +2,10 @@
 part proofs/report
 
 import ./balance
-import ./departures { Departures, from_row, totals }
+import ./counts { RowCounts }
 import ./estimate { Entry, Tally }
 import ./limit { size_of, uncounted_outside }
-import ./record { Record }
+import ./record { Record, categories_along }
 
 pub data Report {
   // How many records have a finding, in an unbroken run from the top. The rows count only those.
@@ -50,12 +50,12 @@ pub fn rows(
   order: [Record],
   intakes: [Size],
   findings: [Int],
-  departures: Departures,
+  departures: RowCounts,
 ) -> List<ReportRow> {
   require intakes.size == order.size and findings.size <= order.size
   claim every row in result { row.is_true_of(order, findings) and row.is_coherent() }
   claim every row in result {
-    row.departures == from_row(departures, row.category, row.stops_here)
+    row.departures == departures.get(row.category, row.stops_here)
   }
 
   claim every row in result { row.trusts_one_intake(order, intakes, findings.size) }
@@ -67,13 +67,11 @@ pub fn rows(
   })
 
   members = by_category(entries)
-  departed_inside = totals(departures)
-  var report: List<ReportRow> = [row_for([], false, entries, departed_inside.get([]) else 0)]
+  var report: List<ReportRow> = [row_for([], false, entries, departures.get([]))]
   proof row_is_true(report[0], order, findings, entries, entries)
   proof row_trusts_one_intake(report[0], order, intakes, findings, entries, entries)
   for balance.Balance { category, stops_here, .. } in balance.at_cutoff(order, findings.size) {
-    departed = if stops_here { departures.get(category) } else { departed_inside.get(category) }
-    row = row_for(category, stops_here, members[category], departed else 0)
+    row = row_for(category, stops_here, members[category], departures.get(category, stops_here))
     proof row_is_true(row, order, findings, entries, members[category])
     proof row_trusts_one_intake(row, order, intakes, findings, entries, members[category])
     report.push(row)
@@ -90,15 +88,15 @@ fn by_category(entries: [Entry]) -> Map<List<Text>, List<Entry>> {
 
   var members = Map<List<Text>, List<Entry>>()
   for at, entry in entries {
-    for depth in 0..entry.record.categories.size + 1 {
-      invariant every category: List<Text> {
+    for category in categories_along(entry.record.categories) {
+      invariant every other: List<Text> {
         identical(
-          members.get(category) else [],
-          entries[..at + Int(category.size < depth)].filter(each => each.record.is_in(category)),
+          members.get(other) else [],
+          entries[..at + Int(other.size < _rest.depth)].filter(each => each.record.is_in(other)),
         )
       }
 
-      members.get_or_insert(entry.record.categories[..depth], []).push(entry)
+      members.get_or_insert(category, []).push(entry)
     }
   }
 

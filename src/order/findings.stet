@@ -66,7 +66,7 @@ pub fn Order.report(self) -> Report {
   Report {
     cutoff: run.size,
     gap: @handed_out().get(run.size),
-    rows: report.rows(@records, @intakes(), run, @departures),
+    rows: report.rows(@records, @intakes(), run, departures.by_row(@departures)),
   }
 }
 
