@@ -16,10 +16,10 @@ import random { Rng }
 import ./src/balance
 import ./src/departures { Departures, are_added, from_row }
 import ./src/nesting
-import ./src/plans { Method }
 import ./src/proportion { catches_up, inside, is_balanced_throughout, is_balanced_where_possible }
 import ./src/record as record_types { keeps_own_share, keeps_share }
 import ./src/report
+import ./src/timing { Method }
 
 pub type Record = record_types.Record
 pub type Balance = balance.Balance

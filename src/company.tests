@@ -1,10 +1,11 @@
 // Which offices are sampled together. Each can have its fair chance, and the limit still be wrong.
 import random { Rng }
 import ./nesting
-import ./plans { Method }
+import ./plans
 import ./quota { Quota }
 import ./record { Record }
 import ./samples { batch }
+import ./timing { Method }
 
 const runs = 1_000
 
@@ -66,7 +67,10 @@ test "offices of any range of sizes are sampled together no more often than by c
   var rng = random.new(each(0..3)), sizes: List<Int> = [1 + rng.below(8)]
   while sizes.size < office_count { sizes.push(sizes[sizes.size - 1] + 1 + rng.below(2)) }
   quotas = sizes.map(size => Quota { size, taken: 0 })
-  draws = List.filled_by(runs, _ => plans.draw(quotas, edit rng, method))
+  draws = List.filled_by(
+    runs,
+    _ => plans.draw(quotas, edit rng, method) else panic("no turn has been taken"),
+  )
   for cutoff in 2..=12 {
     for from in 0..office_count by 4 {
       for to in from + 4..=office_count by 4 {

@@ -1,10 +1,9 @@
 // Puts records in order at every level. Each category's records are put in order first, and the
-// schedule then says which category each of the parent's turns draws from.
+// schedule then says which category each of the parent's turns draws from. timing.stet explains
+// how those turns are drawn.
 part proofs/nesting, proofs/levels, proofs/shares
 
 import random { Rng }
-import ./phases
-import ./plans { Method }
 import ./proportion {
   catches_up, count_named, has_short_group, inside, is_balanced, is_balanced_throughout,
   stays_balanced, wastes_no_record,
@@ -12,12 +11,7 @@ import ./proportion {
 import ./quota { Quota, is_near_share }
 import ./record { Record, count_in, count_stopping_at, keeps_own_share, keeps_share, parent_of }
 import ./schedule { is_fair, leaves_short, turns_of, wastes_no_turn }
-
-// One parent's records, by the name of their child. Those that stop at the parent have none.
-type Groups = Map<Text?, List<read Record>>
-
-// When a parent's waiting groups would like their turns. The phases decide if there's no plan.
-data Timing { plan: List<Size>, phases: List<F64> }
+import ./timing { Method }
 
 // Returns the waiting records, in the order in which they should follow those that are done.
 pub fn arrange(
@@ -118,37 +112,14 @@ fn arrange_below(
     )
   }
 
-  timing = draw_timing(quotas, groups, done_groups, edit rng, method)
-  turns = schedule.turns(quotas, done.size, timing.phases, timing.plan)
+  wanted = timing.draw(quotas, groups, done_groups, edit rng, method)
+  turns = schedule.turns(quotas, done.size, wanted.phases, wanted.plan)
   order = interleave(queues, turns)
 
   proof merge_keeps_records(order, queues, turns, waiting, names, depth)
   proof merge_is_ordered(done, order, queues, turns, quotas, names, depth)
 
   order
-}
-
-// Groups that have finished get no more turns, but the turns that they had still say something
-// about the others' timing.
-fn draw_timing(
-  quotas: [Quota],
-  waiting: Groups,
-  done: Groups,
-  edit rng: Rng,
-  method: Method,
-) -> Timing {
-  var names = waiting.keys(), all_quotas = copy quotas
-  for name, group in done {
-    if waiting.has(name) { continue }
-    names.push(name)
-    all_quotas.push(Quota { size: group.size, taken: group.size })
-  }
-
-  // Groups are in the order of their first records.
-  leader = if done.keys().first() is some(name) { names.find(name) } else { none }
-  var drawn = phases.draw(all_quotas, leader, edit rng)
-  drawn.truncate(quotas.size)
-  Timing { plan: plans.draw(all_quotas, edit rng, method), phases: drawn }
 }
 
 fn shuffled(records: [read Record], edit rng: Rng) -> List<read Record> {

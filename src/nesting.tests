@@ -53,16 +53,3 @@ test "the records that are done count toward their offices' quotas" {
   rest = arrange(leeds[..3], leeds[3..] + batch("N/York", 6), edit rng)
   expect members(rest[..3], ["N", "York"]) == 3
 }
-
-// Leaving them out makes a lean near the end of an order that takes many runs to see.
-test "finished categories count when the phases are drawn again" {
-  (north, south) = (batch("N", 4), batch("S", 3))
-  all_done = batch("W", 1) + north[..2] + south[..1]
-  all_waiting = north[2..] + south[1..]
-  done = borrow_each(all_done).group_by(record => record.name_at(0))
-  waiting = borrow_each(all_waiting).group_by(record => record.name_at(0))
-  quotas = [Quota { size: 4, taken: 2 }, Quota { size: 3, taken: 1 }, Quota { size: 1, taken: 1 }]
-  var rng = random.new(1), same_rng = random.new(1)
-  expect draw_timing(quotas[..2], waiting, done, edit rng, :standard).phases
-    == phases.draw(quotas, 2, edit same_rng)[..2]
-}

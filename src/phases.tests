@@ -14,7 +14,7 @@ fn redrawn_turns(sizes: [Int], redraws: [Int], how: Redraw, edit rng: Rng) -> Li
     var quotas = sizes.map(size => Quota { size, taken: 0 })
     for turn in turns { quotas[turn].taken += 1 }
     phases = draw(quotas, turns.first(), edit rng)
-    plan = if start > 0 and how is :by_phases { [] } else { plans.draw(quotas, edit rng) }
+    plan = if start > 0 and how is :by_phases { none } else { plans.draw(quotas, edit rng) }
     turns += schedule.turns(quotas, start, phases, plan)
   }
 

@@ -6,20 +6,11 @@
 import random { Rng }
 import ./lottery { Draft }
 import ./quota { Quota }
+import ./timing { Method }
 
-// Each pool about halves the chance that a draw agrees with the turns that were taken. This and
-// `most_draws` bound what a revision spends on looking for one that does.
+// Each pool about halves the chance that a draw agrees with the turns that were taken. This and the
+// method's `most_draws` bound what a revision spends on looking for one that does.
 const most_pools = 6
-
-// Both keep the balance, and give exactly equal chances until a turn has been taken. But a seed
-// gives each its own plan, so a call that changed its method would no longer repeat old orders.
-//
-// `reach` is how many turns on each side of the last one taken are drawn again for each try, or
-// none for all of them. In the shapes that we measured, 32 found a plan as often as all did.
-pub table Method | least_bundle: Size? | most_draws: Size | reach: Size? {
-  standard       | none                | 50               | none
-  quick          | 8                   | 10               | 32
-}
 
 // `members` are the indexes of the quotas that have one size, and `quota` is their sum.
 data Pool { members: List<Size>, quota: Quota }
@@ -28,17 +19,17 @@ data Pool { members: List<Size>, quota: Quota }
 // with no records left.
 //
 // The plan is the rest of a fresh schedule whose first turns gave each pool the count that it has.
-// So a redraw leaves the chances as they were. The result is empty if no such schedule is found,
+// So a redraw leaves the chances as they were. The result is none if no such schedule is found,
 // which can only happen once a turn has been taken.
-pub fn draw(quotas: [Quota], edit rng: Rng, method: Method = :standard) -> List<Size> {
+pub fn draw(quotas: [Quota], edit rng: Rng, method: Method = :standard) -> List<Size>? {
   start: Size = quotas.sum(quota => quota.taken)
   total: Size = quotas.sum(quota => quota.size)
   var pools = pools_of(quotas)
-  if start > 0 and pools.size > most_pools { return [] }
+  if start > 0 and pools.size > most_pools { return none }
 
   // No fresh schedule is ever out of balance.
-  if not quotas.all(quota => quota.is_within_one(start, total)) { return [] }
-  if not pools.all(pool => pool.quota.is_within_one(start, total)) { return [] }
+  if not quotas.all(quota => quota.is_within_one(start, total)) { return none }
+  if not pools.all(pool => pool.quota.is_within_one(start, total)) { return none }
 
   // The lottery gives each pool its fair chance, but tends to take neighbors together. That would
   // spoil the upper limit if the neighbors were always those in the list.
@@ -55,7 +46,7 @@ pub fn draw(quotas: [Quota], edit rng: Rng, method: Method = :standard) -> List<
     }
   }
 
-  []
+  none
 }
 
 fn pools_of(quotas: [Quota]) -> List<Pool> {

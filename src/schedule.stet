@@ -10,10 +10,10 @@ import ./slack { Slack }
 // Returns the index of the quota that gets each remaining turn, for a parent that has taken `start`
 // turns. A category with no records left needn't have a quota.
 //
-// A turn goes where the plan says, if it may. Otherwise each category would like its turns evenly
-// spaced, and its phase, from 0 to 1, says how far into each space the turn should come. The
-// balance doesn't depend on the plan or the phases.
-pub fn turns(quotas: [Quota], start: Size, phases: [F64], plan: [Size] = []) -> List<Size> {
+// If there's a plan, a turn goes where that says, if it may. Otherwise each category would like its
+// turns evenly spaced, and its phase, from 0 to 1, says how far into each space the turn should
+// come. The balance doesn't depend on the plan or the phases.
+pub fn turns(quotas: [Quota], start: Size, phases: [F64], plan: [Size]? = none) -> List<Size> {
   require phases.size == quotas.size
   require quotas.sum(quota => quota.taken) <= start
 
@@ -31,7 +31,7 @@ pub fn turns(quotas: [Quota], start: Size, phases: [F64], plan: [Size] = []) -> 
   }
 
   // A plan that keeps the balance is followed exactly, so its chances are the schedule's.
-  claim if is_balanced_plan(plan, quotas, start) { result == plan }
+  claim if plan is some(planned) and is_balanced_plan(planned, quotas, start) { result == planned }
 
   total: Size = start + quotas.sum(quota => quota.left())
   var scheduler = Scheduler.new(quotas, start, total), chosen = List<Size>()
@@ -47,11 +47,13 @@ pub fn turns(quotas: [Quota], start: Size, phases: [F64], plan: [Size] = []) -> 
       wastes_no_turn(chosen[..length], quotas, start + length, total)
     }
 
-    invariant if is_balanced_plan(plan, quotas, start) { chosen == plan[..chosen.size] }
+    invariant if plan is some(planned) and is_balanced_plan(planned, quotas, start) {
+      chosen == planned[..chosen.size]
+    }
 
     spec before = scheduler
-    proof plan_may_go_on(scheduler, quotas, chosen, plan, start)
-    index = scheduler.choose(wanted, plan.get(chosen.size))
+    proof plan_may_go_on(scheduler, quotas, chosen, plan else [], start)
+    index = scheduler.choose(wanted, plan?.get(chosen.size))
     scheduler.give_turn(index)
     wanted[index] = wanted_at(scheduler.quotas[index], phases[index])
     chosen.push(index)

@@ -9,9 +9,6 @@ pub fn Changes.is_empty(self) -> Bool {
   @added.is_empty() and @moved.is_empty() and @withdrawn.is_empty()
 }
 
-// A longer list is drawn by the quick method, since 300,000 records have to take under ten seconds.
-const longest_standard_list = 50_000
-
 // Brings the order up to date from a list of all the records, which are matched by id. Whatever
 // differs is added, moved or withdrawn in one revision. If nothing does, nothing is drawn.
 //
@@ -77,9 +74,11 @@ pub fn Order.update(edit self, latest: [Record], edit rng: Rng) -> Changes fails
   }
 
   Difference { changes, add, withdraw } = @compare(latest)
-  method: Method = if latest.size > longest_standard_list { :quick } else { :standard }
   proof revision_gives_the_list(self, latest, add, withdraw)
-  if not changes.is_empty() { @redraw(edit rng, add, withdraw, method) }
+  if not changes.is_empty() {
+    @redraw(edit rng, add, withdraw, Method.for_update(latest.size))
+  }
+
   changes
 }
 
