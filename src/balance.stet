@@ -25,7 +25,7 @@ pub fn Balance.share(self) -> F64 { F64(@parent_count * @size) / F64(@parent_siz
 pub fn Balance.is_within_one(self) -> Bool {
   claim result == @is_near_share()
 
-  (@count * @parent_size - @parent_count * @size).abs() < @parent_size
+  quota.is_within_one_of_share(@count, @size, @parent_count, @parent_size)
 }
 
 // Returns the rows sorted by name. Each parent comes before any row for the records that stop

@@ -1,5 +1,5 @@
 // Estimates the total and the errors of some records, from the findings that a few of them have.
-import ./quota { Quota }
+import ./quota
 import ./record { Record }
 
 // `finding` is none for a record that's past the cutoff.
@@ -107,7 +107,7 @@ fn parts_of(subgroups: [Group], parent: Tally) -> List<List<Group>> {
 }
 
 fn Group.is_within_one(self, parent: Tally) -> Bool {
-  Quota { size: @tally.size, taken: @tally.count }.is_within_one(parent.count, parent.size)
+  quota.is_within_one_of_share(@tally.count, @tally.size, parent.count, parent.size)
 }
 
 fn ratio(top: Int, bottom: Int) -> F64 { F64(top) / F64(bottom) }

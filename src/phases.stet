@@ -24,23 +24,20 @@ pub fn draw(quotas: [Quota], leader: Size?, edit rng: Rng) -> List<F64> {
   var phases = quotas.map(quota => draw_one(quota, start, total, edit rng))
 
   // If a revision has upset the balance, no phases could have led to the turns that were taken.
-  if leader is some(index) and quotas.all(quota => behind(quota, start, total).abs() < 1.0) {
+  if leader is some(index) and quotas.all(quota => quota.is_within_one(start, total)) {
     settle(edit phases, quotas, index, edit rng)
   }
 
   phases
 }
 
-// Returns how many records the category is below its share.
-fn behind(quota: Quota, start: Size, total: Size) -> F64 {
-  F64(start * quota.size - quota.taken * total) / F64(total)
-}
-
 // A category that's in balance gets a phase that agrees with the turns that it has had. Otherwise
 // each revision would rush the small categories that are still waiting to the front.
 fn draw_one(quota: Quota, start: Size, total: Size, edit rng: Rng) -> F64 {
-  lag = behind(quota, start, total)
-  if lag.abs() >= 1.0 { return rng.float() }
+  if not quota.is_within_one(start, total) { return rng.float() }
+
+  // This is how many records the category is below its share.
+  lag = F64(start * quota.size - quota.taken * total) / F64(total)
   max(lag, 0.0) + (1.0 - lag.abs()) * rng.float()
 }
 

@@ -19,7 +19,14 @@ pub fn Quota.is_due_by(self, cutoff: Size, total: Size) -> Bool {
 }
 
 pub fn Quota.is_within_one(self, cutoff: Size, total: Size) -> Bool {
-  (@taken * total - cutoff * @size).abs() < total
+  is_within_one_of_share(@taken, @size, cutoff, total)
+}
+
+// Says whether `count` is less than one away from its share, with no rounding.
+pub fn is_within_one_of_share(count: Int, size: Int, cutoff: Int, total: Int) -> Bool {
+  claim result == is_near_share(count, size, cutoff, total)
+
+  (count * total - cutoff * size).abs() < total
 }
 
 // Returns the first cutoff at which the category's share is at least `count`.
@@ -38,7 +45,8 @@ pub spec fn Quota.owed(self, cutoff: Int, total: Int) -> Int {
   if total <= 0 { 0 } else { max(0, cutoff * @size / total - @taken) }
 }
 
-// Whether `count` is less than one away from the share `cutoff * size / total`.
+// Whether `count` is less than one away from the share `cutoff * size / total`. This is the claims'
+// own wording of `is_within_one_of_share`, so that one slip can't change both.
 pub spec fn is_near_share(count: Int, size: Int, cutoff: Int, total: Int) -> Bool {
   -total < count * total - cutoff * size < total
 }
