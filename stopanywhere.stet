@@ -160,14 +160,14 @@ pub fn Order.hand_out(edit self, count: Size) -> List<Record> {
 // also has records of its own, their row comes between, and is marked `stops_here`.
 pub fn Order.balance_at(self, cutoff: Int) -> List<Balance> fails Problem {
   claim succeeds == (0 <= cutoff <= @records.size)
-  claim if succeeds { balance.is_true_report(result, @records, cutoff) }
+  claim if succeeds { balance.is_true_balance(result, @records, cutoff) }
 
   // No row is listed twice.
   claim if succeeds { balance.lists_each_once(result) }
 
   // The rows are never all within one while some group of records is a whole record out.
   claim if succeeds and every row in result { row.is_near_share() } {
-    balance.is_all_well(@records, cutoff)
+    balance.has_every_share(@records, cutoff)
   }
 
   if cutoff < 0 or cutoff > @records.size { fail :cutoff_out_of_range(cutoff) }

@@ -1,7 +1,7 @@
 // Counts how each category stands at a cutoff.
 import ./counts { Count, RowCounts }
 import ./quota { is_near_share }
-import ./record { Record, count_in, count_stopping_at, parent_of }
+import ./record { Record, count_in, count_stopping_at, has_own_share, has_share, parent_of }
 
 // `size` and `parent_size` count the records in the whole order, and `count` and `parent_count`
 // those before the cutoff. The parent of an outermost category is the whole order.
@@ -32,7 +32,7 @@ pub fn Balance.is_within_one(self) -> Bool {
 // there, and that comes before its children.
 pub fn at_cutoff(order: [Record], cutoff: Size) -> List<Balance> {
   require cutoff <= order.size
-  claim is_true_report(result, order, cutoff)
+  claim is_true_balance(result, order, cutoff)
   claim lists_each_once(result)
 
   sizes = tally(order)
@@ -97,7 +97,7 @@ spec fn has_counted(rows: RowCounts, records: [Record]) -> Bool {
 }
 
 // Whether just the rows that are needed are listed, and all the counts are right.
-pub spec fn is_true_report(balances: [Balance], order: [Record], cutoff: Int) -> Bool {
+pub spec fn is_true_balance(balances: [Balance], order: [Record], cutoff: Int) -> Bool {
   (every balance in balances { balance.is_true_of(order, cutoff) }) and every category: List<Text> {
     every stops_here: Bool {
       needs_row(order, category, stops_here) == (rows_for(balances, category, stops_here) > 0)
@@ -143,28 +143,8 @@ pub spec fn Balance.is_near_share(self) -> Bool {
 }
 
 // Whether no category, and no parent's own records, are a whole record from their share.
-pub spec fn is_all_well(order: [Record], cutoff: Int) -> Bool {
+pub spec fn has_every_share(order: [Record], cutoff: Int) -> Bool {
   0 <= cutoff <= order.size and every category: List<Text> {
     has_share(order[..cutoff], order, category) and has_own_share(order[..cutoff], order, category)
   }
-}
-
-spec fn has_share(sample: [Record], order: [Record], category: [Text]) -> Bool {
-  count_in(order, category) == 0
-    or is_near_share(
-      count_in(sample, category),
-      count_in(order, category),
-      count_in(sample, parent_of(category)),
-      count_in(order, parent_of(category)),
-    )
-}
-
-spec fn has_own_share(sample: [Record], order: [Record], parent: [Text]) -> Bool {
-  count_stopping_at(order, parent) == 0
-    or is_near_share(
-      count_stopping_at(sample, parent),
-      count_stopping_at(order, parent),
-      count_in(sample, parent),
-      count_in(order, parent),
-    )
 }

@@ -8,8 +8,11 @@ import ./proportion {
   catches_up, count_named, has_short_group, inside, is_balanced, is_balanced_throughout,
   stays_balanced, wastes_no_record,
 }
-import ./quota { Quota, is_near_share }
-import ./record { Record, count_in, count_stopping_at, keeps_own_share, keeps_share, parent_of }
+import ./quota { Quota }
+import ./record {
+  Record, count_in, count_stopping_at, has_own_share, has_share, keeps_own_share, keeps_share,
+  parent_of,
+}
 import ./schedule { is_fair, leaves_short, turns_of, wastes_no_turn }
 import ./timing { Method }
 

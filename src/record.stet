@@ -31,31 +31,37 @@ pub spec fn count_in(records: [Record], category: [Text]) -> Int {
 
 pub spec fn parent_of(category: [Text]) -> [Text] { category[..max(category.size - 1, 0)] }
 
-// Whether the category's count in every prefix is less than one record away from its share of its
-// parent's count. A category with no records has no share to keep to.
-pub spec fn keeps_share(order: [Record], category: [Text]) -> Bool {
-  count_in(order, category) == 0 or every cutoff in 0..order.size + 1 {
-    is_near_share(
-      count_in(order[..cutoff], category),
-      count_in(order, category),
-      count_in(order[..cutoff], parent_of(category)),
-      count_in(order, parent_of(category)),
-    )
-  }
-}
-
 pub spec fn count_stopping_at(records: [Record], parent: [Text]) -> Int {
   records.count(record => record.categories == parent)
 }
 
+// Whether the category's count in the sample is less than one record away from its share of its
+// parent's count. A category with no records has no share to keep to.
+pub spec fn has_share(sample: [Record], order: [Record], category: [Text]) -> Bool {
+  count_in(order, category) == 0
+    or is_near_share(
+      count_in(sample, category),
+      count_in(order, category),
+      count_in(sample, parent_of(category)),
+      count_in(order, parent_of(category)),
+    )
+}
+
 // The same for the records that stop at this parent, which share one quota beside its children.
-pub spec fn keeps_own_share(order: [Record], parent: [Text]) -> Bool {
-  count_stopping_at(order, parent) == 0 or every cutoff in 0..order.size + 1 {
-    is_near_share(
-      count_stopping_at(order[..cutoff], parent),
+pub spec fn has_own_share(sample: [Record], order: [Record], parent: [Text]) -> Bool {
+  count_stopping_at(order, parent) == 0
+    or is_near_share(
+      count_stopping_at(sample, parent),
       count_stopping_at(order, parent),
-      count_in(order[..cutoff], parent),
+      count_in(sample, parent),
       count_in(order, parent),
     )
-  }
+}
+
+pub spec fn keeps_share(order: [Record], category: [Text]) -> Bool {
+  every cutoff in 0..order.size + 1 { has_share(order[..cutoff], order, category) }
+}
+
+pub spec fn keeps_own_share(order: [Record], parent: [Text]) -> Bool {
+  every cutoff in 0..order.size + 1 { has_own_share(order[..cutoff], order, parent) }
 }

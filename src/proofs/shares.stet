@@ -46,18 +46,9 @@ proof fn child_keeps_share(order: [Record], category: [Text]) {
   require category.size > 0, stays_balanced(inside(order, parent_of(category)), category.size - 1)
   claim keeps_share(order, category)
 
-  parent = parent_of(category)
-  (size, parent_size) = (count_in(order, category), count_in(order, parent))
-  prove every cutoff in 0..order.size + 1 {
-    size == 0
-      or is_near_share(
-        count_in(order[..cutoff], category),
-        size,
-        count_in(order[..cutoff], parent),
-        parent_size,
-      )
-  } by {
-    prefix_is_balanced(order, parent, cutoff)
+  prove every cutoff in 0..order.size + 1 { has_share(order[..cutoff], order, category) } by {
+    prefix_is_balanced(order, parent_of(category), cutoff)
+    child_is_group(order, category)
     child_is_group(order[..cutoff], category)
   }
 }
@@ -66,17 +57,9 @@ proof fn parent_keeps_own_share(order: [Record], parent: [Text]) {
   require stays_balanced(inside(order, parent), parent.size)
   claim keeps_own_share(order, parent)
 
-  (size, parent_size) = (count_stopping_at(order, parent), count_in(order, parent))
   own_records_are_group(order, parent)
-  prove every cutoff in 0..order.size + 1 {
-    size == 0
-      or is_near_share(
-        count_stopping_at(order[..cutoff], parent),
-        size,
-        count_in(order[..cutoff], parent),
-        parent_size,
-      )
-  } by {
+  prove every cutoff in 0..order.size + 1 { has_own_share(order[..cutoff], order, parent) } by {
     prefix_is_balanced(order, parent, cutoff)
+    own_records_are_group(order[..cutoff], parent)
   }
 }
