@@ -78,6 +78,7 @@ fn Stakes.add_turns(
   if to - from <= 1 {
     for turn in from..to { @add_turn(categories, turn, toss) }
   } else if @bundle_of(categories, from, to) is some(bundle) {
+    // allow(deep-input): Each level halves the turns.
     @add_halves(bundle.entrants, from, to, toss)
     @share_out(bundle, from, to, toss)
   } else {
