@@ -7,16 +7,27 @@ pub type Name = a | b | c
 pub type Place = top | one(Name) | two(Name, Name) | three(Name, Name, Name)
 
 pub fn records_at(places: [Place], prefix: Str = "r") -> List<Record> {
-  List.filled_by(places.size, at => Record { id: "{prefix}{at}", categories: names(places[at]) })
+  List.filled_by(places.size, at => Record {
+    id: "{prefix}{at}",
+    categories: places[at].categories(),
+  })
 }
 
-fn names(place: Place) -> List<Text> {
-  match place {
+pub fn Place.categories(self) -> List<Text> {
+  match self {
     :top => []
     :one(x) => [x.name]
     :two(x, y) => [x.name, y.name]
     :three(x, y, z) => [x.name, y.name, z.name]
   }
+}
+
+// Each has some records in one place.
+pub type BatchSize = Int where 1 <= it <= 30
+pub type Batches = List<(Place, BatchSize)> where it.size <= 5
+
+pub fn records_in(batches: Batches, prefix: Str = "r") -> List<Record> {
+  records_at(batches.flat_map(((place, size)) => List.filled(size, place)), prefix)
 }
 
 // Returns `count` records in a category such as "North/Leeds".

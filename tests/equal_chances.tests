@@ -61,17 +61,17 @@ test "each of twelve nested records is as often at each place, even if some were
 }
 
 type Few = Int where 1 <= it <= 8
-data Batch { place: Place, size: Few, is_added: Bool }
-type Batches = List<Batch> where it.size <= 5
+data Arrival { place: Place, size: Few, is_added: Bool }
+type Arrivals = List<Arrival> where it.size <= 5
 
 // Each count should be 400, with a standard deviation of under 20. A long search compares millions
 // of them, so this allows seven.
 test "every record is as often at each place, whatever the sizes, depth and listing" (
-  batches: Batches,
+  arrivals: Arrivals,
 ) {
   set_time_limit(120s)
   var records = List<Record>(), add = List<Record>()
-  for number, Batch { place, size, is_added } in batches {
+  for number, Arrival { place, size, is_added } in arrivals {
     edit list = if is_added { add } else { records }
     list += records_at(List.filled(size, place), "{number}-")
   }

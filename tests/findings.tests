@@ -11,17 +11,17 @@ fn with_three_findings() -> Order {
   order
 }
 
-fn listed(order: Order) -> Text {
+fn findings_text(order: Order) -> Text {
   order.findings().map(finding => "{finding.id}={finding.amount}").join(" ")
 }
 
 test "findings are listed in their records' order, and a second replaces the first" {
   var order = with_three_findings()
-  expect listed(order) == "a=0 b=30 d=500"
+  expect findings_text(order) == "a=0 b=30 d=500"
   expect order.finding_for("b") == 30 and order.finding_for(each("c", "e", "z")) is none
   order.record_finding("c", -10)
   order.record_finding("d", 0)
-  expect listed(order) == "a=0 b=30 c=-10 d=0"
+  expect findings_text(order) == "a=0 b=30 c=-10 d=0"
 }
 
 test "an unknown id is refused first, then a waiting record, and then an amount out of range" {

@@ -1,12 +1,9 @@
 // The upper limit mustn't falsely reassure, however the records have come and gone.
 import json
 import random
-import /src/samples { Place, batch, ids, is_in_row, records_at }
+import /src/samples { Batches, Place, batch, ids, is_in_row, records_at, records_in }
 import /stopanywhere { Order, Record, SavedOrder }
-
-fn review(edit order: Order, count: Size, errors: Set<Text>) {
-  for id in ids(order.hand_out(count)) { order.record_finding(id, Int(errors.has(id))) }
-}
+import /test/seeds { Audit }
 
 fn expect_both_rows(order: Order, size: Int, departures: Int, limit: Int) {
   rows = order.report().rows
@@ -55,11 +52,12 @@ test "late records take a limit away, and it comes back higher once they're with
 test "the limit still holds at 95% after an export drops only clean records" {
   set_time_limit(120s)
   leeds = batch("Leeds", 1_000)
+  audit = Audit { errors: Set.of(ids(leeds[..100])) }
   var too_low = 0
   for seed in 0..300 {
     var rng = random.new(seed)
     var order = Order.new(leeds, edit rng)
-    review(edit order, 200, errors: Set.of(ids(leeds[..100])))
+    audit.review(edit order, 200)
     kept = Set.of(ids(leeds[..500] + order.handed_out()))
     _ = order.update(leeds.filter(record => kept.has(record.id)), edit rng)
     limit = order.report().rows[0].upper_limit else panic("every seed gives a limit")
@@ -142,12 +140,12 @@ test "a clean finding after the gap doesn't lower a limit" {
 test "a region whose records arrive one at a time never gets too low a limit" {
   set_time_limit(120s)
   west = batch("West", 52)
-  errors = Set.of(ids(west[39..]))
+  audit = Audit { errors: Set.of(ids(west[39..])) }
   var rng = random.new(each(0..300))
   var order = Order.new(batch("North", 1_000), edit rng)
   for record in west {
     order.revise(edit rng, add: [record])
-    review(edit order, 10, errors)
+    audit.review(edit order, 10)
   }
 
   row = order.report().rows[2]
@@ -155,11 +153,6 @@ test "a region whose records arrive one at a time never gets too low a limit" {
 }
 
 type Few = Int where 1 <= it <= 30
-type Batches = List<(Place, Few)> where 1 <= it.size <= 3
-
-fn records_in(batches: Batches) -> List<Record> {
-  records_at(batches.flat_map(((place, size)) => List.filled(size, place)))
-}
 
 // Each takes some of the waiting records away, and either moves them to a place or withdraws them.
 type Removals = List<(Few, Place?)> where it.size <= 3
@@ -174,11 +167,12 @@ test "withdrawing or moving records only lowers a limit if too few are left to h
   records = records_in(batches)
   var rng = random.new(seed)
   var order = Order.new(records, edit rng)
-  review(edit order, reviewed, errors: Set.of(ids(records.filter(_ => rng.below(8) == 0))))
+  audit = Audit { errors: Set.of(ids(records.filter(_ => rng.below(8) == 0))) }
+  audit.review(edit order, reviewed)
   before = order.report()
   for (count, place) in removals {
     leaving = ids(order.remainder().first_items(count))
-    moved = leaving.filter_map(id => Record { ..records_at([try place])[0], id })
+    moved = leaving.filter_map(id => Record { id, categories: try place?.categories() })
     order.revise(edit rng, add: moved, withdraw: leaving)
   }
 

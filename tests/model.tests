@@ -3,7 +3,7 @@
 import json
 import random { Rng }
 import /src/limit
-import /src/samples { Place, by_id, ids, is_in_row, records_at }
+import /src/samples { Batches, Place, by_id, ids, is_in_row, records_in }
 import /stopanywhere { Changes, Finding, Order, Record, ReportRow, SavedOrder }
 
 // `labels` has what's left to split the record by: its intake, and then its categories.
@@ -182,12 +182,7 @@ fn Model.update(edit self, edit order: Order, latest: [Record], edit rng: Rng) {
 }
 
 type Few = Int where 1 <= it <= 12
-type Batches = List<(Place, Few)> where it.size <= 5
 type Picks = List<u8> where it.size <= 8
-
-fn records_in(batches: Batches, prefix: Str) -> List<Record> {
-  records_at(batches.flat_map(((place, size)) => List.filled(size, place)), prefix)
-}
 
 // Each picks one of the last records, which may have been handed out, and moves it or drops it.
 type Edits = List<(u8, Place?)> where it.size <= 4
@@ -196,7 +191,7 @@ fn edited(take records: List<Record>, edits: Edits) -> List<Record> {
   for (pick, place) in edits {
     at = Size.of(records.size - 1 - pick % 8) else continue
     match place {
-      some(new) => records[at].categories = records_at([new])[0].categories
+      some(new) => records[at].categories = new.categories()
       none => { _ = records.remove(at) }
     }
   }
@@ -219,7 +214,7 @@ type Steps = List<Step> where it.size <= 12
 test "any run of calls agrees with the model" (batches: Batches, steps: Steps, seed: Int) {
   set_time_limit(120s)
   var rng = random.new(seed), model = Model {}
-  var order = Order.new(records_in(batches, "r"), edit rng)
+  var order = Order.new(records_in(batches), edit rng)
   for id in ids(order.records) { model.intakes[id] = 0 }
   for number, step in steps + [Step.review(4), Step.review(8)] {
     match step {
@@ -245,7 +240,7 @@ test "any run of calls agrees with the model" (batches: Batches, steps: Steps, s
       :move(pick, place) => {
         id = ids(order.remainder()).get(pick % 4) else continue
         model.depart(order, [id])
-        order.revise(edit rng, [Record { ..records_at([place])[0], id }], [id])
+        order.revise(edit rng, [Record { id, categories: place.categories() }], [id])
         model.intakes[id] = order.handed_out_count
       }
       :update(new_batches, edits) => {

@@ -1,6 +1,6 @@
 // README.md's way round a list that leaves out or moves a handed-out record.
 import random { Rng }
-import /src/samples { Name, Place, ids, listed, records_at }
+import /src/samples { Name, Place, ids, listed }
 import /stopanywhere { Changes, Order, Record }
 
 // Returns the changes, and the ids of the records that were put back.
@@ -54,7 +54,7 @@ test "the way round refuses a list that has a handed-out record twice" {
 type Entries = List<(Name, Place)> where it.size <= 4
 
 test "the way round hides nothing, whatever the list" (entries: Entries, count: u8) {
-  latest = entries.map(((id, place)) => Record { ..records_at([place])[0], id: id.name })
+  latest = entries.map(((id, place)) => Record { id: id.name, categories: place.categories() })
   var rng = random.new(1)
   var order = Order.new(listed("a b:b x:a"), edit rng)
   done = order.hand_out(count % 4)
