@@ -1,4 +1,3 @@
-import json { Json }
 import random
 import ./src/samples { Place, batch, by_id, ids, is_proportionate, members, records_at }
 
@@ -122,32 +121,6 @@ test "no run of revisions loses, repeats or disturbs a record" (
     expect by_id(order.remainder()) == by_id(waiting)
   }
 }
-
-data Saved is Json { handed_out: List<Record>, remainder: List<Record> }
-
-test "an order can be saved as JSON and picked up again" (places: List<Place>, count: u8) {
-  var order = fresh(records_at(places))
-  _ = order.hand_out(count)
-  text = json.encode(Saved { handed_out: order.handed_out(), remainder: order.remainder() })
-  saved = json.decode<Saved>(text)
-  expect Order.restore(saved.handed_out, saved.remainder) == order
-}
-
-data Session is Json { order: Saved, rng: random.Rng }
-
-test "an order that's saved with its generator is revised as if it had never been put down" {
-  var rng = random.new(each(0..5))
-  var order = Order.new(batch("North", 12) + batch("South", 8), edit rng)
-  _ = order.hand_out(5)
-  parts = Saved { handed_out: order.handed_out(), remainder: order.remainder() }
-  var session = json.decode<Session>(json.encode(Session { order: parts, rng }))
-  var restored = Order.restore(session.order.handed_out, session.order.remainder)
-  order.revise(edit rng, add: batch("West", 4))
-  restored.revise(edit session.rng, add: batch("West", 4))
-  expect restored == order
-}
-
-expect Order.restore(batch("a", 1), batch("a", 2)) fails :duplicate_id("a#0")
 
 test "ten thousand records in uneven regions and offices are in proportion at every cutoff" {
   var rng = random.new(1), records = List<Record>()

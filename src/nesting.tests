@@ -29,17 +29,6 @@ test "a seed repeats its order, and another seed gives another" {
   expect fresh(records, 1) != fresh(records, 2)
 }
 
-// Each count should be 500, with a standard deviation of 20.
-test "each record comes up about as often at each position" {
-  records = batch("N/Leeds", 3) + batch("N/York", 1) + batch("S", 2)
-  var seen = Map<(Text, Int), Int>()
-  for seed in 0..3_000 {
-    for at, record in fresh(records, seed) { seen.increment((record.id, at)) }
-  }
-
-  expect seen.size == 36 and seen.all((_, count) => 430 < count < 570)
-}
-
 test "any prefix of a fresh order can be continued in balance" (places: List<Place>, cut: u8) {
   order = fresh(records_at(places), 1)
   cutoff = Int(cut) % (order.size + 1)

@@ -1,8 +1,8 @@
-// Saving an order whole, with its findings, intakes and departures.
+// Saving an order, either whole, with its findings, intakes and departures, or as two parts.
 import json { Json }
 import random
-import /src/samples { batch, lettered }
-import /stopanywhere { Order, Problem, SavedOrder }
+import /src/samples { Place, batch, lettered, records_at }
+import /stopanywhere { Order, Problem, Record, SavedOrder }
 
 fn saved_with_four_findings() -> SavedOrder {
   var order = Order.restore(lettered("abcd"), lettered("efghij"))
@@ -113,7 +113,35 @@ test "a two-part save restores either way, with no findings and every intake 0" 
   expect Order.restore_whole(saved) == order
 }
 
+expect Order.restore(batch("a", 1), batch("a", 2)) fails :duplicate_id("a#0")
+
+data TwoParts is Json { handed_out: List<Record>, remainder: List<Record> }
+
+test "an order's two parts can be saved as JSON and picked up again" (
+  places: List<Place>,
+  count: u8,
+) {
+  var rng = random.new(1)
+  var order = Order.new(records_at(places), edit rng)
+  _ = order.hand_out(count)
+  text = json.encode(TwoParts { handed_out: order.handed_out(), remainder: order.remainder() })
+  saved = json.decode<TwoParts>(text)
+  expect Order.restore(saved.handed_out, saved.remainder) == order
+}
+
 data Session is Json { order: SavedOrder, rng: random.Rng }
+
+test "two parts that are saved with the generator are revised as if they had never been put down" {
+  var rng = random.new(each(0..5))
+  var order = Order.new(batch("North", 12) + batch("South", 8), edit rng)
+  _ = order.hand_out(5)
+  parts = SavedOrder { handed_out: order.handed_out(), remainder: order.remainder() }
+  var session = json.decode<Session>(json.encode(Session { order: parts, rng }))
+  var restored = Order.restore(session.order.handed_out, session.order.remainder)
+  order.revise(edit rng, add: batch("West", 4))
+  restored.revise(edit session.rng, add: batch("West", 4))
+  expect restored == order
+}
 
 test "an order that's saved whole with its generator goes on as if it had never been put down" {
   var rng = random.new(each(0..5))
