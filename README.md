@@ -265,3 +265,11 @@ In the rules on shares, the records that stop at a parent count as one more of i
 - That calls return. Indexes and overflow are checked at run time.
 
 **That a limit holds at 95% isn't proved, and is only tested for some cases.** It's worked out for a simple random sample, which this order isn't. Tests count the seeds for which it's too low after clean records are dropped, after a trickle of late ones, and when whole offices are in error (tests/limits.tests, test/long_updates.stet and slow/). The scripts in slow/ take a minute or two each, so `stet test --scripts` leaves them out. Build each with `stet build`, and run it.
+
+## Finding your way around
+- **stopanywhere.stet** is what programs import. It makes an order and hands it out, and src/order/ has its parts for revising, updating, findings and saving.
+- **src/** has the private modules. To see how an order is drawn, start with src/nesting.stet and src/timing.stet, and for a report, start with src/report.stet.
+- **Claims** are on the functions that they describe. Those that compare two calls are in proved.stet, and the lemmas are in src/proofs/. `stet prove` proves them all.
+- **tests/** has the tests of the public calls, by subject, and each module's own tests are beside it. `stet test` runs both kinds.
+- **test/** has scripts, which are programs that need an optimized build because they time large orders or count over many seeds. `stet test --scripts` runs them too.
+- **slow/** has scripts that take a minute or two each, so nothing runs them for you. Build each with `stet build`, and run it.

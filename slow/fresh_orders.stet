@@ -1,6 +1,6 @@
 // The limit holds at 95% in a fresh order, with whole offices in error. This takes two minutes.
 import stopanywhere { Order }
-import /test/seeds { Audit }
+import /test/audits { Audit }
 
 fn holds(audit: Audit, reviewed: Size) -> Bool {
   audit.is_seldom_too_low([], seeds: 1_000, allowed: 65, run: rng => {

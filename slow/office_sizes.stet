@@ -1,6 +1,6 @@
 // The limit holds at 95% after a long update, when it's the smaller offices that are in error.
 import stopanywhere { Order }
-import /test/seeds { Audit }
+import /test/audits { Audit }
 
 fn main() -> u8 {
   var audit = Audit {}

@@ -76,8 +76,8 @@ test "where they have some, redraws don't pile it up" {
 }
 
 // The lone records can't both be in the first half. If their phases want them to be, one has to
-// wait, so each is about 0.12 short at halfway. README.md warns of this.
-test "lone records beside one large category lean no further than we say" {
+// wait, so each is about 0.12 short at halfway, and the large category twice that ahead.
+test "lone records beside one large category lean no further than that" {
   set_time_limit(120s)
   expect worst_bias([98, 1, 1]) < 0.032
   expect worst_bias([98, 1, 1], [1]) < 0.27

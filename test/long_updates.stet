@@ -1,6 +1,6 @@
 // The limit holds at 95% after an update from over 50,000 records, with whole offices in error.
 import stopanywhere { Order, Record }
-import ./seeds { Audit }
+import ./audits { Audit }
 
 fn holds_for_new_offices() -> Bool {
   var audit = Audit {}

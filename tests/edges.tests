@@ -1,4 +1,4 @@
-// The smaller rules in NOTES.md, and odd input.
+// The smaller rules in NOTES.md and README.md, and odd input.
 import random
 import /src/samples { batch, by_id, ids, is_proportionate }
 import /stopanywhere { Balance, Order, Problem, Record }

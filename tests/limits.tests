@@ -3,7 +3,7 @@ import json
 import random
 import /src/samples { Batches, Place, batch, ids, is_in_row, records_at, records_in }
 import /stopanywhere { Order, Record, SavedOrder }
-import /test/seeds { Audit }
+import /test/audits { Audit }
 
 fn expect_both_rows(order: Order, size: Int, departures: Int, limit: Int) {
   rows = order.report().rows

@@ -1,4 +1,5 @@
-// Helps the scripts that count how often a limit is under the true errors.
+// Audits whose true errors are known, for the tests and scripts that count how often a limit is
+// under the truth. This isn't a script itself.
 import random { Rng }
 import stopanywhere { Order, Record }
 
