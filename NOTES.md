@@ -21,27 +21,21 @@ None.
 15. A limit takes no record outside the row's largest intake to be clean unless it was counted as clean.
 
 ## Other rules
-- A record that has been handed out can't be withdrawn or moved. The whole revision is refused, and the failure names the record.
-- A list that leaves out a handed-out record, or gives it other categories, is refused whole. The failure names the first such record in the order.
 - A remainder is proportionate to all the records there now are, those handed out included.
-- Random numbers come from a `random.Rng` that I seed, and save with the order.
-- Added records get no priority within their category.
 - Ids and category names are compared byte for byte, so "North" and "north" differ. Either may be empty.
-- A category is its whole path, so North/Main and South/Main are different offices.
-- Records may have any number of categories, or none. Those that stop at a parent which also has children share one quota beside those children.
-- Every revision by hand draws the whole remainder again, even if it adds and withdraws nothing. An update only draws it if something differs.
-- An update from a list of up to 50,000 records draws what one revision by hand would, with the added and moved records given together in the list's order. A longer one keeps the same rules by a quicker method, so the same seed may give another order.
-- An update checks for a repeated id before it looks at the handed-out records, and names the first id to come a second time.
-- Withdrawals apply before additions, so one revision can move a waiting record to another category. A withdrawn id may be added again later.
+- A category is its whole path, so North/Main and South/Main are different offices. A record is moved if its path differs in any way.
+- A revision by hand draws the whole remainder again, even if it adds and withdraws nothing.
+- Withdrawals apply before additions, so one revision can move a waiting record to another category. A withdrawn id may be added again, then or later. It's still a departure, and gets a new intake, even in the same category.
 - Naming an id twice in one withdrawal is the same as naming it once.
+- An update is refused first for a repeated id, even if the copies are alike, and names the first id to come a second time. Otherwise a refusal names the first handed-out record in the order that's left out or moved.
+- An update lists the added and moved ids in the list's order, and the withdrawn ones by where they stood in the order. It draws as if the added and moved records were given together, in the list's order.
 - A cutoff below 0 or past the end of the order is refused. Handing out fewer than 0 records is the caller's mistake, and panics.
-- A restored order is taken as it was saved. Its ids are checked, and its balance isn't.
-- A finding is a whole number from -10^12 to 10^12, for a handed-out record, and a second replaces the first. An unknown id, a waiting record or an amount out of range is refused, checked in that order.
-- A record's intake is how many records had been handed out when it was last added or moved. One that's withdrawn and added again gets a new intake, even in the same category.
-- A record that's withdrawn and added again is a departure, even in the same category.
-- A category keeps its departures while it has no row. So do a parent's own records, including those that left before it had children.
-- A report estimates each row by intake and then by category, and gives no upper limit if any group in that split isn't within one.
-- In a report, a group whose count is 0 is split no further. So if it's pooled in a part that has findings, none of its records are unrepresented in the rows above it, even if it has offices. In its own row and theirs, they all are.
-- A whole save is refused for a repeated id, a finding that would be refused, an intake below 0 or above the number of handed-out records before its record, or a negative count of departures, checked in that order.
+- A second finding for a record replaces the first. Findings are listed in their records' order.
+- A move is a departure even from a row that the record stays in. A category keeps its departures while it has no row. So do a parent's own records, including those that left before it had children.
+- For its estimates, a row is split by intake, and then by category, level by level. In each group, the subgroups that are within one are pooled as one part, and every other is a part of its own. The parts that have findings are then weighted by size.
+- In that split, a group whose count is 0 is split no further. So if it's pooled in a part that has findings, none of its records are unrepresented in the rows above it, even if it has offices.
+- A limit's sample is the earliest of the largest intakes. It allows for the most errors with which a simple random sample of its count has a chance of 1 in 20 of finding no more than I did. The intake is taken to be larger by all the row's departures, since those may all have been clean. That figure is at most the intake's errors plus its uncounted records, and is just that if its count is 0.
+- A restored order is taken as it was saved, whether or not it's in balance.
+- A whole save's ids are checked first, and then its findings, intakes and departures.
+- A saved intake can be from 0 to the number of handed-out records before its record, and a record that has none gets 0. One for an id that isn't in the order is refused as unknown.
 - A save may have any count of departures from 0 up, for any category. If a row's add up to more than an Int holds, a report panics.
-- A record that has no intake in a save gets 0. An intake for an id that isn't in the order is refused as unknown.
