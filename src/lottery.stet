@@ -20,7 +20,7 @@ import ./forest { Edge, Forest }
 type Stakes { categories: List<Category>, total: Size, least_bundle: Size?, forest: Forest }
 
 // Its share fills one ticket after another, and each holds a weight of `ticket_weight`.
-data Category { size: Size, first_ticket: Size, ticket_weight: Size }
+data Category { size: Size, first_ticket: Size, ticket_weight: Size } where ticket_weight > 0
 
 // A schedule whose turns `from..to` are still to be drawn. The stakes can be added in any order, so
 // leaving those until last changes no chances. `held` joins the turns before them to the rest.
