@@ -29,7 +29,6 @@ pub fn by_row(departures: Departures) -> RowCounts {
   var rows = RowCounts.new()
   spec var done = 0
   for path, count in departures {
-    invariant done == departures.size - _rest.size()
     invariant every category: List<Text> {
       rows.get(category) == sum_inside(departures.entry_list()[..done], category)
         and rows.get(category, true)

@@ -49,7 +49,6 @@ proof fn child_keeps_share(order: [Record], category: [Text]) {
   prove every cutoff in 0..order.size + 1 { has_share(order[..cutoff], order, category) } by {
     prefix_is_balanced(order, parent_of(category), cutoff)
     child_is_group(order, category)
-    child_is_group(order[..cutoff], category)
   }
 }
 
@@ -60,6 +59,5 @@ proof fn parent_keeps_own_share(order: [Record], parent: [Text]) {
   own_records_are_group(order, parent)
   prove every cutoff in 0..order.size + 1 { has_own_share(order[..cutoff], order, parent) } by {
     prefix_is_balanced(order, parent, cutoff)
-    own_records_are_group(order[..cutoff], parent)
   }
 }
